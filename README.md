@@ -1,0 +1,3 @@
+# delta
+
+Typed diffs and patches for your own records, variants, maps and recursive types.
