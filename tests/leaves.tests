@@ -1,0 +1,52 @@
+import delta { Answer, Conflict, Job, Leaf, apply, diff, float, plain, report, text }
+
+test "a leaf's patch carries what it replaces" {
+  patch = diff<Int, Leaf<Int>>(plain, 1, 2)
+  expect patch == Leaf { before: 1, after: 2 }
+  expect apply(plain, 1, patch) == 2
+  expect report<Int, Leaf<Int>>(plain, patch) == "~ 1 -> 2"
+}
+
+test "equal values have no patch, and an empty report" {
+  expect diff(text, "same", "same") is none
+  expect apply(text, "any", none) == "any"
+  expect report(text, none) == ""
+}
+
+test "a patch refuses a value that it doesn't expect, even the one that it makes" {
+  patch = diff(text, "a", "b")
+  expect apply(text, "c", patch) fails Conflict { expected: some(`"a"`), found: some(`"c"`), .. }
+  expect apply(text, "b", patch) fails Conflict { .. }
+}
+
+test "a line break in a text stays on its line of the report" {
+  expect report(text, diff(text, "", "a\n+ b")) == `~ "" -> "a\n+ b"`
+}
+
+test "a NaN can be replaced, and the sign of a zero isn't lost" {
+  nan = 0.0 / 0.0
+  expect diff(float, nan, -nan) is none
+  expect apply(float, nan, diff(float, nan, 1.5)) == 1.5
+  expect apply(float, 0.0, diff(float, 0.0, -0.0)).bits() == (-0.0).bits()
+  expect report(float, diff(float, 0.0, -0.0)) == "~ 0 -> -0"
+}
+
+fn password(take job: Job<Text, Leaf<Text>>) -> Answer<Text, Leaf<Text>> {
+  delta.leaf(job, (a, b) => a == b, _ => "***")
+}
+
+test "a change is reported even if its formatting hides it" {
+  patch = diff(password, "old", "new")
+  expect report(password, patch) == "~ *** -> ***"
+  message = apply(password, "other", patch) catch conflict { "{conflict}" }
+  expect message == "expected ***, but found ***"
+}
+
+fn host_name(take job: Job<Text, Leaf<Text>>) -> Answer<Text, Leaf<Text>> {
+  delta.leaf(job, (a, b) => a.equals_no_case_ascii(b), name => name)
+}
+
+test "the user's equality decides what differs and what conflicts" {
+  expect diff(host_name, "Web", "WEB") is none
+  expect apply(host_name, "WEB", diff(host_name, "web", "db")) == "db"
+}
