@@ -17,7 +17,7 @@ pub type Differ<T, P> = pure fn(take Job<T, P>) -> Answer<T, P>
 
 // Returns a patch that turns `before` into `after`, or none if they're the same.
 pub fn diff<T, P>(differ: Differ<T, P>, take before: T, take after: T) -> P? {
-  :patch(patch) = take ask(differ, :diff(before, after)) else wrong_answer()
+  :diffed(patch) = take ask(differ, :diff(before, after)) else wrong_answer()
   patch
 }
 
@@ -27,9 +27,20 @@ pub fn apply<T: Copy, P>(differ: Differ<T, P>, take value: T, take patch: P?) ->
   apply_part(differ, value, patch) catch difference { fail difference.as_conflict() }
 }
 
+// Returns the patch that undoes this one.
+pub fn invert<T, P>(differ: Differ<T, P>, take patch: P?) -> P? {
+  invert_change(differ, try take patch)
+}
+
+// Returns one patch that has the effect of `earlier` and then `later`, and expects all that they
+// do. It fails if `later` expects something other than what `earlier` leaves.
+pub fn compose<T, P>(differ: Differ<T, P>, take earlier: P?, take later: P?) -> P? fails Conflict {
+  compose_part(differ, earlier, later) catch difference { fail difference.as_conflict() }
+}
+
 // Lists what a patch changes, for a caller that lays out its own report.
 pub fn changes<T, P>(differ: Differ<T, P>, take patch: P?) -> List<Change> {
-  differences_in(differ, patch).map(difference => difference.as_change())
+  report_part(differ, patch).map(difference => difference.as_change())
 }
 
 // Describes a patch, with a line for each change. It's empty if nothing changes.

@@ -22,6 +22,15 @@ pub fn leaf<T>(
 
       patch.after
     },
+    on_invert: patch => Leaf { before: patch.after, after: patch.before },
+    on_compose: (earlier, later) => {
+      if not equal(later.before, earlier.after) {
+        fail Difference { before: format(later.before), after: format(earlier.after) }
+      }
+
+      // This is kept even if the two are equal, so that it still refuses any other value.
+      Leaf { before: earlier.before, after: later.after }
+    },
     on_report: patch => {
       if equal(patch.before, patch.after) { return [] }
       [Difference { before: format(patch.before), after: format(patch.after) }]

@@ -11,9 +11,19 @@ pub type Job<T, P> { request: Request<T, P> }
 // What a combinator returns, for the differ to return in turn.
 pub type Answer<T, P> { reply: Reply<T, P> }
 
-type Request<T, P> = diff(before: T, after: T) | apply(T, P) | report(P)
+type Request<T, P> =
+  | diff(before: T, after: T)
+  | apply(T, P)
+  | invert(P)
+  | compose(earlier: P, later: P)
+  | report(P)
 
-type Reply<T, P> = patch(P?) | value(T) | differences(List<Difference>) | refused(Difference)
+type Reply<T, P> =
+  | diffed(P?)
+  | value(T)
+  | patch(P)
+  | differences(List<Difference>)
+  | refused(Difference)
 
 // Answers a job with whichever function it calls for. Every combinator ends up here, so every
 // request gets the kind of reply that goes with it.
@@ -21,11 +31,15 @@ fn answer<T, P>(
   take job: Job<T, P>,
   on_diff: pure fn(take T, take T) -> P?,
   on_apply: pure fn(take T, take P) -> T fails Difference,
+  on_invert: pure fn(take P) -> P,
+  on_compose: pure fn(take P, take P) -> P fails Difference,
   on_report: pure fn(take P) -> List<Difference>,
 ) -> Answer<T, P> {
   reply: Reply<T, P> = match take job.request {
-    :diff(before, after) => :patch(on_diff(before, after))
+    :diff(before, after) => :diffed(on_diff(before, after))
     :apply(value, patch) => :value(on_apply(value, patch))
+    :invert(patch) => :patch(on_invert(patch))
+    :compose(earlier, later) => :patch(on_compose(earlier, later))
     :report(patch) => :differences(on_report(patch))
   } catch difference {
     :refused(difference)
@@ -42,8 +56,10 @@ fn wrong_answer() -> never {
   panic("a differ has to return the answer to the job that it was given")
 }
 
-fn apply_part<T, P>(differ: Differ<T, P>, take value: T, take patch: P?) -> T fails Difference {
-  change = take patch else return value
+// The combinators call their parts' differs through the functions below. A `_change` function takes
+// a P, and a `_part` function takes a `P?`. A conflict fails as a Difference.
+
+fn apply_change<T, P>(differ: Differ<T, P>, take value: T, take change: P) -> T fails Difference {
   match take ask(differ, :apply(value, change)) {
     :value(patched) => patched
     :refused(difference) => fail difference
@@ -51,8 +67,38 @@ fn apply_part<T, P>(differ: Differ<T, P>, take value: T, take patch: P?) -> T fa
   }
 }
 
-fn differences_in<T, P>(differ: Differ<T, P>, take patch: P?) -> List<Difference> {
-  change = take patch else return []
+fn apply_part<T, P>(differ: Differ<T, P>, take value: T, take patch: P?) -> T fails Difference {
+  change = take patch else return value
+  apply_change(differ, value, change)
+}
+
+fn invert_change<T, P>(differ: Differ<T, P>, take change: P) -> P {
+  :patch(inverse) = take ask(differ, :invert(change)) else wrong_answer()
+  inverse
+}
+
+fn compose_change<T, P>(differ: Differ<T, P>, take earlier: P, take later: P) -> P
+    fails Difference {
+  match take ask(differ, :compose(earlier, later)) {
+    :patch(both) => both
+    :refused(difference) => fail difference
+    else => wrong_answer()
+  }
+}
+
+fn compose_part<T, P>(differ: Differ<T, P>, take earlier: P?, take later: P?) -> P?
+    fails Difference {
+  first = take earlier else return later
+  second = take later else return first
+  compose_change(differ, first, second)
+}
+
+fn report_change<T, P>(differ: Differ<T, P>, take change: P) -> List<Difference> {
   :differences(differences) = take ask(differ, :report(change)) else wrong_answer()
   differences
+}
+
+fn report_part<T, P>(differ: Differ<T, P>, take patch: P?) -> List<Difference> {
+  change = take patch else return []
+  report_change(differ, change)
 }

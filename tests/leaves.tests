@@ -1,4 +1,7 @@
-import delta { Answer, Conflict, Job, Leaf, apply, diff, float, plain, report, text }
+import delta {
+  Answer, Conflict, Job, Leaf, apply, compose, diff, float, invert, plain, report, text,
+}
+import ./laws { check_laws }
 
 test "a leaf's patch carries what it replaces" {
   patch = diff<Int, Leaf<Int>>(plain, 1, 2)
@@ -50,3 +53,25 @@ test "the user's equality decides what differs and what conflicts" {
   expect diff(host_name, "Web", "WEB") is none
   expect apply(host_name, "WEB", diff(host_name, "web", "db")) == "db"
 }
+
+test "an inverse swaps the two sides" {
+  expect invert(text, diff(text, "a", "b")) == Leaf<Text> { before: "b", after: "a" }
+  expect invert(text, none) is none
+}
+
+test "patches that aren't consecutive don't compose" {
+  expect compose(text, diff(text, "a", "b"), diff(text, "c", "d")) fails Conflict {
+    expected: some(`"c"`),
+    found: some(`"b"`),
+    ..,
+  }
+}
+
+test "a change and its undoing report nothing, but still refuse other content" {
+  both = compose(text, diff(text, "a", "b"), diff(text, "b", "a"))
+  expect report(text, both) == ""
+  expect apply(text, "a", both) == "a"
+  expect apply(text, "c", both) fails Conflict { .. }
+}
+
+test "leaves keep the laws" { check_laws<Int, Leaf<Int>>(plain, [1, 2, 3]) }
