@@ -2,34 +2,71 @@
 
 part of delta
 
+// One step from a value to a part of it.
+pub type Step = field(Text)
+
 // One line of a report. `before` is none for something added, and `after` for something removed.
-pub data Change { before: Text?, after: Text? }
+pub data Change { path: List<Step>, before: Text?, after: Text? }
 
 // Why a patch was refused. `expected` or `found` is none where that is the absence of a value.
-pub data Conflict { expected: Text?, found: Text? }
+pub data Conflict { path: List<Step>, expected: Text?, found: Text? }
 
-// A change or a conflict that's on its way out of the differs. In a conflict, `before` is what was
-// expected and `after` is what was found.
-type Difference { before: Text?, after: Text? }
+// A change or a conflict that's on its way out of the differs, each of which adds its step. In a
+// conflict, `before` is what was expected and `after` is what was found.
+type Difference { steps_outward: List<Step> = [], before: Text?, after: Text? }
 
-fn Difference.as_change(self) -> Change { Change { before: @before, after: @after } }
+// A part with no name has no step, since its own parts count as those of the value around it.
+fn Difference.under(take self, step: Step) -> Difference {
+  var difference = take self
+  if step is not :field("") { difference.steps_outward.push(step) }
+  difference
+}
 
-fn Difference.as_conflict(self) -> Conflict { Conflict { expected: @before, found: @after } }
+fn all_under(step: Step, take differences: List<Difference>) -> List<Difference> {
+  var placed = List<Difference>()
+  for difference in take differences { placed.push(difference.under(step)) }
+  placed
+}
+
+fn Difference.as_change(self) -> Change {
+  Change { path: @steps_outward.reversed(), before: @before, after: @after }
+}
+
+fn Difference.as_conflict(self) -> Conflict {
+  Conflict { path: @steps_outward.reversed(), expected: @before, found: @after }
+}
 
 Change is Shown {
   fn text(self) -> Text {
+    place = label(@path)
     match (@before, @after) {
-      (none, some(after)) => "+ {after}"
-      (some(before), none) => "- {before}"
-      else => "~ {or_nothing(@before)} -> {or_nothing(@after)}"
+      (none, some(after)) => "+ {place}{after}"
+      (some(before), none) => "- {place}{before}"
+      else => "~ {place}{or_nothing(@before)} -> {or_nothing(@after)}"
     }
   }
 }
 
 Conflict is Shown {
   fn text(self) -> Text {
-    "expected {or_nothing(@expected)}, but found {or_nothing(@found)}"
+    "{label(@path)}expected {or_nothing(@expected)}, but found {or_nothing(@found)}"
   }
+}
+
+// Writes a path as it would be in code, such as `server.port`.
+pub fn path_text(path: [Step]) -> Text {
+  var written = ""
+  for step in path {
+    match step {
+      :field(name) => written.add(if written.is_empty() { name } else { ".{name}" })
+    }
+  }
+
+  written
+}
+
+fn label(path: [Step]) -> Text {
+  if path.is_empty() { "" } else { "{path_text(path)}: " }
 }
 
 fn or_nothing(shown: Text?) -> Text { shown else "nothing" }
