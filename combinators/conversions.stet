@@ -1,0 +1,32 @@
+// Differs that stand in for another, with a different type of value or of patch.
+
+part of delta
+
+// Diffs a T as the U that it converts to, such as a wrapper as its contents. `rebuild` has to undo
+// `apart`, and `apart` has to undo `rebuild` for every U that a patch can make.
+pub fn convert<T, U, P>(
+  take job: Job<T, P>,
+  apart: pure fn(take T) -> U,
+  rebuild: pure fn(take U) -> T,
+  differ: Differ<U, P>,
+) -> Answer<T, P> {
+  record1(job, apart, rebuild, "", differ)
+}
+
+// Gives a differ another type of patch, such as a record whose fields have your own names. `wrap`
+// and `unwrap` must lose nothing.
+pub fn convert_patch<T, P, Q>(
+  take job: Job<T, P>,
+  unwrap: pure fn(take P) -> Q,
+  wrap: pure fn(take Q) -> P,
+  differ: Differ<T, Q>,
+) -> Answer<T, P> {
+  answer(
+    job,
+    on_diff: (before, after) => wrap(try diff(differ, before, after)),
+    on_apply: (value, patch) => apply_change(differ, value, unwrap(patch)),
+    on_invert: patch => wrap(invert_change(differ, unwrap(patch))),
+    on_compose: (earlier, later) => wrap(compose_change(differ, unwrap(earlier), unwrap(later))),
+    on_report: patch => report_change(differ, unwrap(patch)),
+  )
+}
