@@ -47,3 +47,6 @@ pub fn changes<T, P>(differ: Differ<T, P>, take patch: P?) -> List<Change> {
 pub fn report<T, P>(differ: Differ<T, P>, take patch: P?) -> Text {
   changes(differ, patch).map(change => "{change}").join("\n")
 }
+
+// Writes a value as a report would.
+pub fn show<T, P>(differ: Differ<T, P>, take value: T) -> Text { render(differ, value).as_text() }

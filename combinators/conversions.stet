@@ -28,5 +28,6 @@ pub fn convert_patch<T, P, Q>(
     on_invert: patch => wrap(invert_change(differ, unwrap(patch))),
     on_compose: (earlier, later) => wrap(compose_change(differ, unwrap(earlier), unwrap(later))),
     on_report: patch => report_change(differ, unwrap(patch)),
+    on_render: value => render(differ, value),
   )
 }

@@ -35,6 +35,7 @@ pub fn leaf<T>(
       if equal(patch.before, patch.after) { return [] }
       [Difference { before: format(patch.before), after: format(patch.after) }]
     },
+    on_render: value => :written(format(value)),
   )
 }
 

@@ -25,6 +25,10 @@ pub fn record1<T, A, P>(
       compose_change(differ, earlier, later) catch e { fail e.under(:field(name)) }
     },
     on_report: patch => all_under(:field(name), report_change(differ, patch)),
+    on_render: value => {
+      field = render(differ, apart(value))
+      if name.is_empty() { field } else { :fields(field.as_fields(name)) }
+    },
   )
 }
 
@@ -62,6 +66,10 @@ pub fn record2<T, A, B, P1, P2>(
     on_report: patch => {
       all_under(:field(name1), report_part(differ1, patch.0))
         + all_under(:field(name2), report_part(differ2, patch.1))
+    },
+    on_render: value => {
+      (a, b) = apart(value)
+      :fields(render(differ1, a).as_fields(name1) + render(differ2, b).as_fields(name2))
     },
   )
 }

@@ -17,12 +17,14 @@ type Request<T, P> =
   | invert(P)
   | compose(earlier: P, later: P)
   | report(P)
+  | render(T)
 
 type Reply<T, P> =
   | diffed(P?)
   | value(T)
   | patch(P)
   | differences(List<Difference>)
+  | rendering(Rendering)
   | refused(Difference)
 
 // Answers a job with whichever function it calls for. Every combinator ends up here, so every
@@ -34,6 +36,7 @@ fn answer<T, P>(
   on_invert: pure fn(take P) -> P,
   on_compose: pure fn(take P, take P) -> P fails Difference,
   on_report: pure fn(take P) -> List<Difference>,
+  on_render: pure fn(take T) -> Rendering,
 ) -> Answer<T, P> {
   reply: Reply<T, P> = match take job.request {
     :diff(before, after) => :diffed(on_diff(before, after))
@@ -41,6 +44,7 @@ fn answer<T, P>(
     :invert(patch) => :patch(on_invert(patch))
     :compose(earlier, later) => :patch(on_compose(earlier, later))
     :report(patch) => :differences(on_report(patch))
+    :render(value) => :rendering(on_render(value))
   } catch difference {
     :refused(difference)
   }
@@ -101,4 +105,9 @@ fn report_change<T, P>(differ: Differ<T, P>, take change: P) -> List<Difference>
 fn report_part<T, P>(differ: Differ<T, P>, take patch: P?) -> List<Difference> {
   change = take patch else return []
   report_change(differ, change)
+}
+
+fn render<T, P>(differ: Differ<T, P>, take value: T) -> Rendering {
+  :rendering(rendering) = take ask(differ, :render(value)) else wrong_answer()
+  rendering
 }

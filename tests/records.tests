@@ -56,6 +56,10 @@ test "changes and conflicts have the path to their field" {
   expect compose(site, patch, patch) fails refusal and refusal == conflict
 }
 
+test "a whole record is shown with its fields' names" {
+  expect delta.show(site, Site { server: at("a", 1) }) == `{server: {host: "a", port: 1}}`
+}
+
 test "records keep the laws" {
   servers = [at("a", 1), at("a", 2), at("a", 3), at("b", 1), at("b", 2), at("c", 1)]
   check_laws(server, servers)

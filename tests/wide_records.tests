@@ -60,6 +60,11 @@ test "a wide record's patch has its fields in order" {
   expect patch.5?.0?.after == 5 and patch.5?.1?.after == 6
 }
 
+test "a nameless group's fields are shown as the record's own" {
+  expect delta.show(week, week_by(day => day))
+    == `{mon: 0, tue: 1, wed: 2, thu: 3, fri: 4, sat: 5, sun: 6}`
+}
+
 test "wide records keep the laws" {
   check_laws(week, List.filled_by(7, working_on) + [week_by(_ => 0), week_by(day => day + 1)])
 }
@@ -81,5 +86,6 @@ test "a value and its patch can have the user's own types" {
   expect patch == Rename { from: "ann", to: "bo" }
   expect report(user_id, patch) == `~ "ann" -> "bo"`
   expect apply(user_id, "cy", patch) fails Conflict { path: [], .. }
+  expect delta.show(user_id, "ann") == `"ann"`
   check_laws(user_id, [UserId("ann"), UserId("bo"), UserId("cy")])
 }
