@@ -28,6 +28,11 @@ fn all_under(step: Step, take differences: List<Difference>) -> List<Difference>
   placed
 }
 
+// For a conflict that was found by applying an inverse, whose sides are the other way round.
+fn Difference.swapped(take self) -> Difference {
+  Difference { steps_outward: @steps_outward, before: @after, after: @before }
+}
+
 fn Difference.as_change(self) -> Change {
   Change { path: @steps_outward.reversed(), before: @before, after: @after }
 }

@@ -1,0 +1,106 @@
+// Values that are in one of several cases: optionals, and what variants have in common with them.
+
+part of delta
+
+// The patch for an optional or a variant. It either replaces the whole value, and expects all of
+// it, or changes what's inside a case that stays the same.
+pub type Choice<T, P> = replaced(before: T, after: T) | changed(P)
+
+pub type Optional<T, P> = Choice<T?, P>
+
+// Diffs an optional. A report has it as added or removed, or else has the changes inside it.
+pub fn optional<T, P>(
+  take job: Job<T?, Optional<T, P>>,
+  differ: Differ<T, P>,
+) -> Answer<T?, Optional<T, P>> {
+  choice(
+    job,
+    on_diff: (before, after) => match take (before, after) {
+      (none, none) => none
+      (some(a), some(b)) => some(:changed(try diff(differ, a, b)))
+      (a, b) => some(:replaced(a, b))
+    },
+    on_apply: (value, change) => {
+      present = take value else fail Difference { before: "a value", after: none }
+      some(apply_change(differ, present, change))
+    },
+    on_invert: change => invert_change(differ, change),
+    on_compose: (earlier, later) => compose_change(differ, earlier, later),
+    on_report: change => report_change(differ, change),
+    on_render: value => render(differ, try take value),
+  )
+}
+
+// Like `answer`, but deals with `:replaced`, so that the functions only see what `:changed` holds.
+// `on_diff` has to return `:replaced` just when the cases differ, and `on_render` returns none for
+// the absence of a value.
+fn choice<T, P>(
+  take job: Job<T, Choice<T, P>>,
+  on_diff: pure fn(take T, take T) -> Choice<T, P>?,
+  on_apply: pure fn(take T, take P) -> T fails Difference,
+  on_invert: pure fn(take P) -> P,
+  on_compose: pure fn(take P, take P) -> P fails Difference,
+  on_report: pure fn(take P) -> List<Difference>,
+  on_render: pure fn(take T) -> Rendering?,
+) -> Answer<T, Choice<T, P>> {
+  answer(
+    job,
+    on_diff,
+    on_apply: (value, patch) => match take patch {
+      :replaced(before, after) => {
+        if take compare(before, value, on_diff, on_report, on_render) is some(differences) {
+          fail first_difference(differences)
+        }
+
+        after
+      }
+      :changed(change) => on_apply(value, change)
+    },
+    on_invert: patch => match take patch {
+      :replaced(before, after) => :replaced(after, before)
+      :changed(change) => :changed(on_invert(change))
+    },
+    on_compose: (earlier, later) => match take (earlier, later) {
+      (:changed(first), :changed(second)) => :changed(on_compose(first, second))
+      (:replaced(start, middle), :changed(second)) => :replaced(start, on_apply(middle, second))
+      (:changed(first), :replaced(middle, end)) => {
+        // The whole of the starting value is found by undoing the first change.
+        start = on_apply(middle, on_invert(first)) catch e { fail e.swapped() }
+        :replaced(start, end)
+      }
+      (:replaced(start, middle), :replaced(expected, end)) => {
+        if take compare(expected, middle, on_diff, on_report, on_render) is some(differences) {
+          fail first_difference(differences)
+        }
+
+        :replaced(start, end)
+      }
+    },
+    on_report: patch => match take patch {
+      :replaced(before, after) => take compare(before, after, on_diff, on_report, on_render) else []
+      :changed(change) => on_report(change)
+    },
+    on_render: value => take on_render(value) else :written("none"),
+  )
+}
+
+// Lists the differences between two whole values, or returns none if they're the same. The two
+// sides of a composed `:replaced` may be in the same case, or even be equal.
+fn compare<T, P>(
+  take before: T,
+  take after: T,
+  on_diff: pure fn(take T, take T) -> Choice<T, P>?,
+  on_report: pure fn(take P) -> List<Difference>,
+  on_render: pure fn(take T) -> Rendering?,
+) -> List<Difference>? {
+  match take try on_diff(before, after) {
+    :changed(change) => on_report(change)
+    :replaced(a, b) => [
+      Difference { before: on_render(a)?.as_text(), after: on_render(b)?.as_text() },
+    ]
+  }
+}
+
+fn first_difference(take differences: List<Difference>) -> Difference {
+  differences.first() else panic("a differ's functions disagree about whether two values differ")
+}
