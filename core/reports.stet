@@ -3,7 +3,7 @@
 part of delta
 
 // One step from a value to a part of it.
-pub type Step = field(Text)
+pub type Step = field(Text) | case(Text)
 
 // One line of a report. `before` is none for something added, and `after` for something removed.
 pub data Change { path: List<Step>, before: Text?, after: Text? }
@@ -18,7 +18,7 @@ type Difference { steps_outward: List<Step> = [], before: Text?, after: Text? }
 // A part with no name has no step, since its own parts count as those of the value around it.
 fn Difference.under(take self, step: Step) -> Difference {
   var difference = take self
-  if step is not :field("") { difference.steps_outward.push(step) }
+  if step is not :field("") | :case("") { difference.steps_outward.push(step) }
   difference
 }
 
@@ -63,7 +63,7 @@ pub fn path_text(path: [Step]) -> Text {
   var written = ""
   for step in path {
     match step {
-      :field(name) => written.add(if written.is_empty() { name } else { ".{name}" })
+      :field(name) | :case(name) => written.add(if written.is_empty() { name } else { ".{name}" })
     }
   }
 
@@ -94,4 +94,14 @@ fn Rendering.as_fields(take self, name: Str) -> List<Text> {
     :written(written) => [written]
     :fields(fields) => fields
   }
+}
+
+// A case is written as `off`, `level(3)` or `disk {size: 9}`, depending on what it holds.
+fn Rendering.as_case(take self, name: Str) -> Rendering {
+  if name.is_empty() { return self }
+  :written(match take self {
+    :written(written) => "{name}({written})"
+    :fields([]) => name
+    fields => "{name} {fields.as_text()}"
+  })
 }
