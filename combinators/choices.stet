@@ -42,6 +42,7 @@ fn choice<T, P>(
   on_compose: pure fn(take P, take P) -> P fails Difference,
   on_report: pure fn(take P) -> List<Difference>,
   on_render: pure fn(take T) -> Rendering?,
+  on_expected_case: pure fn(take P) -> Text = unknown_case,
 ) -> Answer<T, Choice<T, P>> {
   answer(
     job,
@@ -81,6 +82,10 @@ fn choice<T, P>(
       :changed(change) => on_report(change)
     },
     on_render: value => take on_render(value) else :written("none"),
+    on_expected_case: patch => match take patch {
+      :replaced(before, _) => on_render(before)?.as_text() else "none"
+      :changed(change) => on_expected_case(change)
+    },
   )
 }
 

@@ -29,5 +29,6 @@ pub fn convert_patch<T, P, Q>(
     on_compose: (earlier, later) => wrap(compose_change(differ, unwrap(earlier), unwrap(later))),
     on_report: patch => report_change(differ, unwrap(patch)),
     on_render: value => render(differ, value),
+    on_expected_case: patch => expected_case(differ, unwrap(patch)),
   )
 }

@@ -36,6 +36,7 @@ pub fn leaf<T>(
       [Difference { before: format(patch.before), after: format(patch.after) }]
     },
     on_render: value => :written(format(value)),
+    on_expected_case: patch => format(patch.before),
   )
 }
 

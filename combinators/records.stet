@@ -29,6 +29,7 @@ pub fn record1<T, A, P>(
       field = render(differ, apart(value))
       if name.is_empty() { field } else { :fields(field.as_fields(name)) }
     },
+    on_expected_case: patch => expected_case(differ, patch),
   )
 }
 

@@ -35,14 +35,11 @@ pub fn variant2<T, A, B, P1, P2>(
         rebuild(:second(apply_change(differ2, held, patch) catch e { fail e.under(:case(name2)) }))
       }
       (found, patch) => fail Difference {
-        before: changed_case(patch, name1, name2),
+        before: case_expected_by(patch, name1, differ1, name2, differ2),
         after: render_case(found, name1, differ1, name2, differ2).as_text(),
       }
     },
-    on_invert: change => match take change {
-      :first(patch) => :first(invert_change(differ1, patch))
-      :second(patch) => :second(invert_change(differ2, patch))
-    },
+    on_invert: change => invert_case(change, differ1, differ2),
     on_compose: (earlier, later) => match take (earlier, later) {
       (:first(a), :first(b)) => {
         :first(compose_change(differ1, a, b) catch e { fail e.under(:case(name1)) })
@@ -51,8 +48,8 @@ pub fn variant2<T, A, B, P1, P2>(
         :second(compose_change(differ2, a, b) catch e { fail e.under(:case(name2)) })
       }
       (a, b) => fail Difference {
-        before: changed_case(b, name1, name2),
-        after: changed_case(a, name1, name2),
+        before: case_expected_by(b, name1, differ1, name2, differ2),
+        after: case_expected_by(invert_case(a, differ1, differ2), name1, differ1, name2, differ2),
       }
     },
     on_report: change => match take change {
@@ -60,13 +57,31 @@ pub fn variant2<T, A, B, P1, P2>(
       :second(patch) => all_under(:case(name2), report_change(differ2, patch))
     },
     on_render: value => some(render_case(apart(value), name1, differ1, name2, differ2)),
+    on_expected_case: change => case_expected_by(change, name1, differ1, name2, differ2),
   )
 }
 
-fn changed_case<P1, P2>(change: OneOf2<P1, P2>, name1: Str, name2: Str) -> Text {
-  match change {
-    :first(_) => name1
-    :second(_) => name2
+fn invert_case<A, B, P1, P2>(
+  take change: OneOf2<P1, P2>,
+  differ1: Differ<A, P1>,
+  differ2: Differ<B, P2>,
+) -> OneOf2<P1, P2> {
+  match take change {
+    :first(patch) => :first(invert_change(differ1, patch))
+    :second(patch) => :second(invert_change(differ2, patch))
+  }
+}
+
+fn case_expected_by<A, B, P1, P2>(
+  take change: OneOf2<P1, P2>,
+  name1: Str,
+  differ1: Differ<A, P1>,
+  name2: Str,
+  differ2: Differ<B, P2>,
+) -> Text {
+  match take change {
+    :first(patch) => if name1.is_empty() { expected_case(differ1, patch) } else { name1 }
+    :second(patch) => if name2.is_empty() { expected_case(differ2, patch) } else { name2 }
   }
 }
 

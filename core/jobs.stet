@@ -18,6 +18,7 @@ type Request<T, P> =
   | compose(earlier: P, later: P)
   | report(P)
   | render(T)
+  | expected_case(P)
 
 type Reply<T, P> =
   | diffed(P?)
@@ -25,6 +26,7 @@ type Reply<T, P> =
   | patch(P)
   | differences(List<Difference>)
   | rendering(Rendering)
+  | case(Text)
   | refused(Difference)
 
 // Answers a job with whichever function it calls for. Every combinator ends up here, so every
@@ -37,6 +39,7 @@ fn answer<T, P>(
   on_compose: pure fn(take P, take P) -> P fails Difference,
   on_report: pure fn(take P) -> List<Difference>,
   on_render: pure fn(take T) -> Rendering,
+  on_expected_case: pure fn(take P) -> Text = unknown_case,
 ) -> Answer<T, P> {
   reply: Reply<T, P> = match take job.request {
     :diff(before, after) => :diffed(on_diff(before, after))
@@ -45,12 +48,15 @@ fn answer<T, P>(
     :compose(earlier, later) => :patch(on_compose(earlier, later))
     :report(patch) => :differences(on_report(patch))
     :render(value) => :rendering(on_render(value))
+    :expected_case(patch) => :case(on_expected_case(patch))
   } catch difference {
     :refused(difference)
   }
 
   Answer { reply }
 }
+
+fn unknown_case<P>(take _patch: P) -> Text { "another case" }
 
 fn ask<T, P>(differ: Differ<T, P>, take request: Request<T, P>) -> Reply<T, P> {
   differ(Job { request }).reply
@@ -110,4 +116,11 @@ fn report_part<T, P>(differ: Differ<T, P>, take patch: P?) -> List<Difference> {
 fn render<T, P>(differ: Differ<T, P>, take value: T) -> Rendering {
   :rendering(rendering) = take ask(differ, :render(value)) else wrong_answer()
   rendering
+}
+
+// Names the case that a patch expects, for a conflict. A variant has to ask this of a nameless
+// group of its cases, since only the group knows their names.
+fn expected_case<T, P>(differ: Differ<T, P>, take change: P) -> Text {
+  :case(name) = take ask(differ, :expected_case(change)) else wrong_answer()
+  name
 }

@@ -78,3 +78,31 @@ test "variants keep the laws" {
   check_laws(shape, [Shape.circle(1), :circle(2), :box(1, 1), :box(1, 2), :box(2, 1), :box(2, 2)])
   check_laws(lamp, [Lamp.off, :on(1), :on(2)])
 }
+
+// A variant whose first "case" is a nameless group: all the cases of Shape.
+type Mark = drawn(Shape) | erased
+type MarkPatch = Variant2<Mark, ShapePatch, Empty>
+
+fn mark(take job: Job<Mark, MarkPatch>) -> Answer<Mark, MarkPatch> {
+  variant2(
+    job,
+    value => if value is :drawn(drawn) { :first(drawn) } else { :second(()) },
+    (held: OneOf2<Shape, ()>) => if held is :first(drawn) { :drawn(drawn) } else { :erased },
+    "",
+    shape,
+    "erased",
+    empty,
+  )
+}
+
+test "a nameless group's cases are reported as the variant's own" {
+  wider = diff(mark, :drawn(:box(1, 2)), :drawn(:box(3, 2)))
+  expect report(mark, wider) == "~ box.width: 1 -> 3"
+  expect report(mark, diff(mark, :drawn(:circle(1)), :erased)) == "~ circle(1) -> erased"
+  expect apply(mark, :erased, wider) fails refusal
+    and "{refusal}" == "expected box, but found erased"
+
+  squared = diff(mark, :drawn(:circle(1)), :drawn(:box(1, 1)))
+  expect apply(mark, :erased, squared) fails Conflict { expected: some("circle(1)"), .. }
+  check_laws(mark, [Mark.erased, :drawn(:circle(1)), :drawn(:circle(2)), :drawn(:box(1, 1))])
+}
