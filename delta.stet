@@ -11,7 +11,7 @@ import json
 
 part core/jobs, core/reports
 part combinators/leaves, combinators/records, combinators/wide_records, combinators/conversions
-part combinators/choices, combinators/variants
+part combinators/choices, combinators/variants, combinators/wide_variants
 
 // Diffs and patches values of type T. Its patches have the type P.
 pub type Differ<T, P> = pure fn(take Job<T, P>) -> Answer<T, P>
