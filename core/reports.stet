@@ -2,8 +2,8 @@
 
 part of delta
 
-// One step from a value to a part of it.
-pub type Step = field(Text) | case(Text)
+// One step from a value to a part of it. A key is as its map's differ formats it.
+pub type Step = field(Text) | case(Text) | key(Text)
 
 // One line of a report. `before` is none for something added, and `after` for something removed.
 pub data Change { path: List<Step>, before: Text?, after: Text? }
@@ -58,12 +58,13 @@ Conflict is Shown {
   }
 }
 
-// Writes a path as it would be in code, such as `server.port`.
+// Writes a path as it would be in code, such as `servers["web"].port`.
 pub fn path_text(path: [Step]) -> Text {
   var written = ""
   for step in path {
     match step {
       :field(name) | :case(name) => written.add(if written.is_empty() { name } else { ".{name}" })
+      :key(key) => written.add("[{key}]")
     }
   }
 
