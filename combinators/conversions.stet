@@ -32,3 +32,15 @@ pub fn convert_patch<T, P, Q>(
     on_expected_case: patch => expected_case(differ, unwrap(patch)),
   )
 }
+
+// Diffs a type that contains itself. Its patch does too, so that needs a name and a Box, as in
+// `type TreePatch = distinct Box<Record2<Leaf<Text>, Optional<Tree, TreePatch>>>`. For that, pass
+// `patch => patch.value` and `TreePatch`. Inside `differ`, name the function that you're writing.
+pub fn recursive<T, P, Q>(
+  take job: Job<T, P>,
+  unwrap: pure fn(take P) -> Box<Q>,
+  wrap: pure fn(take Box<Q>) -> P,
+  differ: Differ<T, Q>,
+) -> Answer<T, P> {
+  convert_patch(job, patch => take unwrap(patch).value, inner => wrap(Box.of(inner)), differ)
+}
