@@ -12,7 +12,7 @@ import json
 part core/jobs, core/reports
 part combinators/leaves, combinators/records, combinators/wide_records, combinators/conversions
 part combinators/choices, combinators/variants, combinators/wide_variants
-part combinators/maps
+part combinators/maps, combinators/lists
 
 // Diffs and patches values of type T. Its patches have the type P.
 pub type Differ<T, P> = pure fn(take Job<T, P>) -> Answer<T, P>

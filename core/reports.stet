@@ -2,8 +2,9 @@
 
 part of delta
 
-// One step from a value to a part of it. A key is as its map's differ formats it.
-pub type Step = field(Text) | case(Text) | key(Text)
+// One step from a value to a part of it. A key is as its map's differ formats it. An index is a
+// position in the list before the patch, except that an added item's is its position afterward.
+pub type Step = field(Text) | case(Text) | key(Text) | index(Int)
 
 // One line of a report. `before` is none for something added, and `after` for something removed.
 pub data Change { path: List<Step>, before: Text?, after: Text? }
@@ -65,6 +66,7 @@ pub fn path_text(path: [Step]) -> Text {
     match step {
       :field(name) | :case(name) => written.add(if written.is_empty() { name } else { ".{name}" })
       :key(key) => written.add("[{key}]")
+      :index(index) => written.add("[{index}]")
     }
   }
 

@@ -1,0 +1,254 @@
+// Lists, which are patched by a script of edits.
+
+part of delta
+
+// A longer run than one `:keep` can count takes several.
+pub type ItemEdit<T, P> = keep(count: u32) | insert(T) | remove(T) | change(P)
+
+// The patch for a list goes through all of it from the front. So it expects the list's size,
+// without which its positions could mean other items.
+pub type Items<T, P> = List<ItemEdit<T, P>>
+
+// Diffs a list by position. One run of items that's added or removed anywhere is found as such, but
+// items that shift for any other reason are each changed. If items have ids, a map suits them
+// better.
+pub fn list<T: Copy, P>(
+  take job: Job<List<T>, Items<T, P>>,
+  differ: Differ<T, P>,
+) -> Answer<List<T>, Items<T, P>> {
+  answer(
+    job,
+    on_diff: (before, after) => {
+      edits = diff_items(differ, before, after)
+      if edits.all(step => step is :keep(_)) { none } else { edits }
+    },
+    on_apply: (items, edits) => apply_items(differ, items, edits),
+    on_invert: edits => invert_items(differ, edits),
+    on_compose: (earlier, later) => compose_items(differ, earlier, later),
+    on_report: edits => report_items(differ, simplify_items(differ, edits)),
+    on_render: items => {
+      var written = List<Text>()
+      for item in take items { written.push(show(differ, item)) }
+      :written("[{written.join(", ")}]")
+    },
+  )
+}
+
+// How many items an edit covers in the list that it's applied to, and in the result.
+fn ItemEdit.size_before(self) -> u32 {
+  match self {
+    :keep(count) => count
+    :insert(_) => 0
+    :remove(_) | :change(_) => 1
+  }
+}
+
+fn ItemEdit.size_after(self) -> u32 {
+  match self {
+    :keep(count) => count
+    :remove(_) => 0
+    :insert(_) | :change(_) => 1
+  }
+}
+
+fn push_edit<T, P>(edit edits: Items<T, P>, take step: ItemEdit<T, P>) {
+  if step is :keep(more)
+      and edits.last() is some(:keep(kept))
+      and kept.checked_add(more) is some(all) {
+    edits[edits.size - 1] = :keep(all)
+  } else {
+    edits.push(step)
+  }
+}
+
+fn expect_size<T, P>(edits: [ItemEdit<T, P>], found: Int) fails Difference {
+  expected = edits.sum(step => Int(step.size_before()))
+  if expected != found {
+    fail Difference {
+      before: expected.with_noun("item", "items"),
+      after: found.with_noun("item", "items"),
+    }
+  }
+}
+
+fn expect_item<T, P>(differ: Differ<T, P>, take expected: T, take found: T) fails Difference {
+  change = take diff(differ, expected, found) else return
+  fail first_difference(report_change(differ, change))
+}
+
+// No two items are diffed twice, which in a tree of lists would take exponential time.
+fn diff_items<T: Copy, P>(
+  differ: Differ<T, P>,
+  take before: List<T>,
+  take after: List<T>,
+) -> Items<T, P> {
+  var olds = take before, news = take after, same_at_end = 0
+  while olds.size != news.size
+      and olds.last() is some(a)
+      and news.last() is some(b)
+      and diff(differ, a, b) is none {
+    _ = olds.pop()
+    _ = news.pop()
+    same_at_end += 1
+  }
+
+  var edits = Items<T, P>()
+  news.reverse()
+  for item in take olds {
+    push_edit(edit edits, match take news.pop() {
+      none => :remove(item)
+      some(other) => if take diff(differ, item, other) is some(change) {
+        :change(change)
+      } else {
+        :keep(1)
+      }
+    })
+  }
+
+  while take news.pop() is some(item) { edits.push(:insert(item)) }
+  for _ in 0..same_at_end { push_edit(edit edits, :keep(1)) }
+  edits
+}
+
+fn apply_items<T, P>(differ: Differ<T, P>, take items: List<T>, take edits: Items<T, P>) -> List<T>
+    fails Difference {
+  expect_size(edits, items.size)
+
+  var patched = List<T>(), unread = take items, index = 0
+  unread.reverse()
+  for step in take edits {
+    covered = step.size_before()
+    match take step {
+      :keep(count) => for _ in 0..count { patched.push(next_item(edit unread)) }
+      :insert(item) => patched.push(item)
+      :remove(item) => expect_item(differ, item, next_item(edit unread))
+      :change(change) => patched.push(apply_change(differ, next_item(edit unread), change))
+    } catch e {
+      fail e.under(:index(index))
+    }
+
+    index += covered
+  }
+
+  patched
+}
+
+fn next_item<T>(edit reversed: List<T>) -> T {
+  take reversed.pop() else panic("the sizes were checked")
+}
+
+fn invert_items<T, P>(differ: Differ<T, P>, take edits: Items<T, P>) -> Items<T, P> {
+  var inverse = Items<T, P>()
+  for step in take edits {
+    inverse.push(match take step {
+      :keep(count) => :keep(count)
+      :insert(item) => :remove(item)
+      :remove(item) => :insert(item)
+      :change(change) => :change(invert_change(differ, change))
+    })
+  }
+
+  inverse
+}
+
+// Goes through the list that lies between the two patches, pairing the edit that leaves each item
+// with the edit that meets it.
+fn compose_items<T, P>(
+  differ: Differ<T, P>,
+  take earlier: Items<T, P>,
+  take later: Items<T, P>,
+) -> Items<T, P> fails Difference {
+  expect_size(later, earlier.sum(step => Int(step.size_after())))
+
+  var both = Items<T, P>(), unread = take earlier, index = 0
+  unread.reverse()
+  for step in take later {
+    covered = step.size_before()
+    match take step {
+      :insert(item) => both.push(:insert(item))
+      :keep(count) => {
+        var left = count
+        while left > 0 {
+          first = next_edit(edit unread, edit both, left)
+          left -= first.size_after()
+          push_edit(edit both, first)
+        }
+      }
+      :change(second) => match take next_edit(edit unread, edit both, 1) {
+        :insert(item) => both.push(:insert(apply_change(differ, item, second)))
+        :change(first) => both.push(:change(compose_change(differ, first, second)))
+        else => both.push(:change(second))
+      }
+      :remove(expected) => match take next_edit(edit unread, edit both, 1) {
+        :insert(item) => expect_item(differ, expected, item)
+        :change(first) => {
+          undo = invert_change(differ, first)
+          both.push(:remove(apply_change(differ, expected, undo) catch e { fail e.swapped() }))
+        }
+        else => both.push(:remove(expected))
+      }
+    } catch e {
+      fail e.under(:index(index))
+    }
+
+    index += covered
+  }
+
+  while take unread.pop() is some(step) { push_edit(edit both, step) }
+  both
+}
+
+// Returns the next edit that leaves any items, cut down to leave at most `most`. Those before it
+// are no concern of the later patch, and go straight into `both`.
+fn next_edit<T, P>(
+  edit reversed: Items<T, P>,
+  edit both: Items<T, P>,
+  most: u32,
+) -> ItemEdit<T, P> {
+  loop {
+    step = next_item(edit reversed)
+    if step is :keep(count) and count > most {
+      reversed.push(:keep(count - most))
+      return :keep(most)
+    }
+
+    if step.size_after() > 0 { return step }
+    push_edit(edit both, step)
+  }
+}
+
+// Replaces each run of removals and insertions with the diff of their items, since a composed patch
+// may put back what it took out.
+fn simplify_items<T: Copy, P>(differ: Differ<T, P>, take edits: Items<T, P>) -> Items<T, P> {
+  var simple = Items<T, P>(), removed = List<T>(), inserted = List<T>()
+  for step in take edits {
+    match take step {
+      :remove(item) => removed.push(item)
+      :insert(item) => inserted.push(item)
+      other => {
+        simple.append(diff_items(differ, replace(edit removed, []), replace(edit inserted, [])))
+        simple.push(other)
+      }
+    }
+  }
+
+  simple.append(diff_items(differ, removed, inserted))
+  simple
+}
+
+fn report_items<T, P>(differ: Differ<T, P>, take edits: Items<T, P>) -> List<Difference> {
+  var differences = List<Difference>(), old_index = 0, new_index = 0
+  for step in take edits {
+    place = Step.index(if step is :insert(_) { new_index } else { old_index })
+    old_index += step.size_before()
+    new_index += step.size_after()
+    differences.append(all_under(place, match take step {
+      :keep(_) => []
+      :insert(item) => [Difference { before: none, after: show(differ, item) }]
+      :remove(item) => [Difference { before: show(differ, item), after: none }]
+      :change(change) => report_change(differ, change)
+    }))
+  }
+
+  differences
+}

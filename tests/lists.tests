@@ -1,0 +1,110 @@
+import delta { Answer, Conflict, Items, Job, Leaf, Record2 }
+import delta { apply, compose, diff, invert, list, plain, record2, recursive, report, show }
+import ./laws { applied, check_composition, check_laws }
+
+type Numbers = List<Int>
+type NumbersPatch = Items<Int, Leaf<Int>>
+
+fn numbers(take job: Job<Numbers, NumbersPatch>) -> Answer<Numbers, NumbersPatch> {
+  list(job, plain)
+}
+
+fn step(before: Numbers, after: Numbers) -> NumbersPatch? { diff(numbers, before, after) }
+
+test "a run of items is added or removed without touching the rest" {
+  expect step([1, 2, 3], [1, 8, 9, 2, 3]) == [:keep(1), :insert(8), :insert(9), :keep(2)]
+  expect report(numbers, step([1, 2, 3], [1, 8, 9, 2, 3])) == "+ [1]: 8\n+ [2]: 9"
+  expect report(numbers, step([1, 2, 3], [3])) == "- [0]: 1\n- [1]: 2"
+  expect report(numbers, step([1, 2, 3], [1, 5, 3, 4])) == "~ [1]: 2 -> 5\n+ [3]: 4"
+  expect show(numbers, [1, 2]) == "[1, 2]"
+}
+
+test "an added item is reported at its new position, and any other at its old one" {
+  both = compose(numbers, step([1, 2, 3], [0, 1, 2, 3]), step([0, 1, 2, 3], [0, 1, 2, 4, 5]))
+  expect report(numbers, both) == "+ [0]: 0\n~ [2]: 3 -> 4\n+ [4]: 5"
+}
+
+test "a list of another size, or another item, is a conflict" {
+  patch = step([1, 2], [1])
+  expect apply(numbers, [1], patch) fails conflict
+    and "{conflict}" == "expected 2 items, but found 1 item"
+  expect apply(numbers, [1, 3], patch) fails conflict
+    and "{conflict}" == "[1]: expected 2, but found 3"
+  expect compose(numbers, patch, patch) fails Conflict { expected: some("2 items"), .. }
+  expect compose(numbers, step([1, 5], [1, 6]), patch) fails conflict
+    and "{conflict}" == "[1]: expected 2, but found 6"
+}
+
+test "a patch and its inverse report nothing" (before: Numbers, after: Numbers) {
+  patch = step(before, after)
+  expect report(numbers, compose(numbers, patch, invert(numbers, patch))) == ""
+}
+
+test "runs too long for one count compose and are reported" {
+  most = u32.max_value()
+  long: NumbersPatch = [:keep(most), :keep(most), :change(Leaf { before: 1, after: 1 })]
+  longer: NumbersPatch = [:keep(1), :keep(most), :keep(most), :insert(7)]
+  expect report(numbers, compose(numbers, long, longer)) == "+ [8589934591]: 7"
+  expect apply(numbers, [], long) fails Conflict { found: some("0 items"), .. }
+}
+
+// Every list of up to `size` items that are each 1 or 2.
+fn all_lists(size: Int) -> List<Numbers> {
+  if size == 0 { return [[]] }
+  [Numbers()] + all_lists(size - 1).flat_map(rest => [[1] + rest, [2] + rest])
+}
+
+test "lists keep the laws" { check_laws(numbers, all_lists(3), moves_items: true) }
+
+type Small = Int where 1 <= it <= 2
+type ScriptStep = skip | keep_one | keep_two | insert(Small) | remove(Small) | change(Small, Small)
+
+fn script(steps: [ScriptStep]) -> NumbersPatch {
+  steps.first_items(4).map(written => match written {
+    :skip => :keep(0)
+    :keep_one => :keep(1)
+    :keep_two => :keep(2)
+    :insert(n) => :insert(n)
+    :remove(n) => :remove(n)
+    :change(before, after) => :change(Leaf<Int> { before, after })
+  })
+}
+
+test "so do patches that no diff would make" (earlier: List<ScriptStep>, later: List<ScriptStep>) {
+  check_composition(numbers, script(earlier), script(later), all_lists(4), moves_items: true)
+}
+
+data Tree { label: Int, children: List<Tree> }
+type TreePatch = distinct Box<Record2<Leaf<Int>, Items<Tree, TreePatch>>>
+
+fn tree(take job: Job<Tree, TreePatch>) -> Answer<Tree, TreePatch> {
+  recursive(
+    job,
+    patch => patch.value,
+    TreePatch,
+    node => record2(
+      node,
+      value => (value.label, value.children),
+      (label, children) => Tree { label, children },
+      "label",
+      plain,
+      "children",
+      children => list(children, tree),
+    ),
+  )
+}
+
+test "any trees keep the laws" (a: Tree, b: Tree, c: Tree) {
+  check_laws(tree, [a, b, c], moves_items: true)
+}
+
+test "a tree whose every list changes size doesn't take exponential time" {
+  leaf = Tree { label: 0, children: [] }
+  var before = leaf, after = Tree { label: 1, children: [] }
+  for _ in 0..60 {
+    before = Tree { label: 0, children: [before] }
+    after = Tree { label: 0, children: [leaf, after] }
+  }
+
+  expect applied(tree, before, diff(tree, before, after)) == after
+}
