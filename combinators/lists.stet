@@ -205,7 +205,13 @@ fn next_edit<T, P>(
   edit both: Items<T, P>,
   most: u32,
 ) -> ItemEdit<T, P> {
+  require most > 0
+  claim 0 < result.size_after() <= most
+  claim terminates
+
   loop {
+    decreases reversed.size
+
     step = next_item(edit reversed)
     if step is :keep(count) and count > most {
       reversed.push(:keep(count - most))
