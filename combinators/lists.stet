@@ -245,7 +245,7 @@ fn simplify_items<T: Copy, P>(differ: Differ<T, P>, take edits: Items<T, P>) -> 
 fn report_items<T, P>(differ: Differ<T, P>, take edits: Items<T, P>) -> List<Difference> {
   var differences = List<Difference>(), old_index = 0, new_index = 0
   for step in take edits {
-    place = Step.index(if step is :insert(_) { new_index } else { old_index })
+    place = Step.index(if step is :remove(_) { old_index } else { new_index })
     old_index += step.size_before()
     new_index += step.size_after()
     differences.append(all_under(place, match take step {

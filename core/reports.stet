@@ -2,8 +2,8 @@
 
 part of delta
 
-// One step from a value to a part of it. A key is as its map's differ formats it. An index is a
-// position in the list before the patch, except that an added item's is its position afterward.
+// One step from a value to a part of it. A key is as its map's differ formats it. In a Change, an
+// index is the item's position after the patch, or before it if the item is removed.
 pub type Step = field(Text) | case(Text) | key(Text) | index(Int)
 
 // One line of a report. `before` is none for something added, and `after` for something removed.

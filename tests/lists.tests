@@ -19,9 +19,10 @@ test "a run of items is added or removed without touching the rest" {
   expect show(numbers, [1, 2]) == "[1, 2]"
 }
 
-test "an added item is reported at its new position, and any other at its old one" {
+test "a removed item is reported at its old position, and any other at its new one" {
   both = compose(numbers, step([1, 2, 3], [0, 1, 2, 3]), step([0, 1, 2, 3], [0, 1, 2, 4, 5]))
-  expect report(numbers, both) == "+ [0]: 0\n~ [2]: 3 -> 4\n+ [4]: 5"
+  expect report(numbers, both) == "+ [0]: 0\n~ [3]: 3 -> 4\n+ [4]: 5"
+  expect report(numbers, invert(numbers, both)) == "- [0]: 0\n~ [2]: 4 -> 3\n- [4]: 5"
 }
 
 test "a list of another size, or another item, is a conflict" {
