@@ -74,4 +74,7 @@ test "a change and its undoing report nothing, but still refuse other content" {
   expect apply(text, "c", both) fails Conflict { .. }
 }
 
-test "leaves keep the laws" { check_laws<Int, Leaf<Int>>(plain, [1, 2, 3]) }
+test "leaves keep the laws" {
+  check_laws<Int, Leaf<Int>>(plain, [1, 2, 3])
+  check_laws(float, [0.0, 1.5, F64.infinity()])
+}
