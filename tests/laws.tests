@@ -1,4 +1,7 @@
 // Checks the package's laws for any differ, on all the combinations of a few values.
+//
+// If a differ's equality is looser than `==`, pass a `normalize` that gives the values which it
+// takes to be the same one spelling. That mustn't call the differ.
 
 import delta { Differ, apply, changes, compose, diff, invert }
 
@@ -8,40 +11,53 @@ pub fn check_laws<T: Copy + Equal + Owned, P: Copy + Equal>(
   differ: Differ<T, P>,
   values: [T],
   moves_items: Bool = false,
+  normalize: pure fn(T) -> T = as_it_is,
 ) {
   var patches = List<P?>()
   for before in values {
     for after in values {
       patch = diff(differ, before, after)
-      expect applied(differ, before, patch) == some(after)
-      expect (patch is none) == (before == after)
+      expect applied(differ, before, patch).map(normalize) == some(normalize(after))
+      expect (patch is none) == (normalize(before) == normalize(after))
       patches.push_unique(patch)
     }
   }
 
   for earlier in patches {
-    check_patch(differ, earlier, values, moves_items)
+    check_patch(differ, earlier, values, moves_items, normalize)
     for later in patches {
-      check_composition(differ, earlier, later, values, moves_items)
+      check_composition(differ, earlier, later, values, moves_items, normalize)
     }
   }
 }
 
-// On any value that it accepts, a patch can be undone, and reports changes only if it makes some.
-// But a list's patch can't know that an item it moves is equal to those that it moves past, so with
-// `moves_items`, it may report a change that leaves this value the same.
-pub fn check_patch<T: Copy + Equal, P: Copy + Equal>(
+// A patch treats values that are the same alike. On any value that it accepts, it can be undone,
+// and reports changes only if it makes some. But a list's patch can't know that an item it moves is
+// equal to those that it moves past, so with `moves_items`, it may report a change that leaves this
+// value the same.
+pub fn check_patch<T: Copy + Equal + Owned, P: Copy + Equal>(
   differ: Differ<T, P>,
   patch: P?,
   values: [T],
   moves_items: Bool = false,
+  normalize: pure fn(T) -> T = as_it_is,
 ) {
   inverse = invert(differ, patch)
+  is_reported = not changes(differ, patch).is_empty()
   for value in values {
-    patched = applied(differ, value, patch) else continue
-    expect applied(differ, patched, inverse) == some(value)
-    is_reported = not changes(differ, patch).is_empty()
-    if patched != value { expect is_reported } else if not moves_items { expect not is_reported }
+    normal = normalize(value)
+    outcome = applied(differ, value, patch)
+    if normal != value {
+      expect outcome.map(normalize) == applied(differ, normal, patch).map(normalize)
+    }
+
+    patched = outcome else continue
+    expect applied(differ, patched, inverse).map(normalize) == some(normal)
+    if normalize(patched) != normal {
+      expect is_reported
+    } else if not moves_items {
+      expect not is_reported
+    }
   }
 }
 
@@ -52,6 +68,7 @@ pub fn check_composition<T: Copy + Equal + Owned, P: Copy + Equal>(
   later: P?,
   values: [T],
   moves_items: Bool = false,
+  normalize: pure fn(T) -> T = as_it_is,
 ) {
   both = compose(differ, earlier, later) catch _ {
     expect values.all(value => applied_in_turn(differ, value, earlier, later) is none)
@@ -59,11 +76,14 @@ pub fn check_composition<T: Copy + Equal + Owned, P: Copy + Equal>(
   }
 
   for value in values {
-    expect applied(differ, value, both) == applied_in_turn(differ, value, earlier, later)
+    in_turn = applied_in_turn(differ, value, earlier, later)
+    expect applied(differ, value, both).map(normalize) == in_turn.map(normalize)
   }
 
-  check_patch(differ, both, values, moves_items)
+  check_patch(differ, both, values, moves_items, normalize)
 }
+
+pub fn as_it_is<T: Copy + Owned>(value: T) -> T { value }
 
 // Returns none if the patch is refused.
 pub fn applied<T: Copy, P: Copy>(differ: Differ<T, P>, value: T, patch: P?) -> T? {
