@@ -75,6 +75,60 @@ test "so do patches that no diff would make" (earlier: List<ScriptStep>, later: 
   check_composition(numbers, script(earlier), script(later), all_lists(4), moves_items: true)
 }
 
+test "a conflict's position counts every item before it, and none that the patch inserts" {
+  kept = each(0..5)
+  lead: NumbersPatch = [:insert(7), :keep(u32(kept)), :remove(1), :keep(2), :insert(7)]
+  wrong: NumbersPatch = [each(:remove(2), :change(Leaf { before: 2, after: 3 }))]
+  ones = List.filled(kept + 4, 1)
+  conflict = Conflict { path: [:index(kept + 3)], expected: "2", found: "1" }
+  expect apply(numbers, ones, lead + wrong) fails refusal and refusal == conflict
+
+  // In a composition, it's a position in the list that lies between the two patches.
+  earlier = each(step([], ones), step(List.filled(kept + 6, 5), ones))
+  expect compose(numbers, earlier, lead + wrong) fails refusal and refusal == conflict
+}
+
+type Outcome = patched(Numbers) | wrong_size | wrong_item(position: Int)
+
+// Follows a script by hand, an item at a time.
+fn by_hand(items: Numbers, edits: NumbersPatch) -> Outcome {
+  var patched = Numbers(), at = 0, first_wrong: Int? = none
+  for written in edits {
+    match written {
+      :keep(count) => for _ in 0..count {
+        patched.push(items.get(at) else return :wrong_size)
+        at += 1
+      }
+      :insert(item) => patched.push(item)
+      :remove(item) => {
+        if items.get(at) != item { first_wrong = first_wrong else at }
+        at += 1
+      }
+      :change(change) => {
+        if items.get(at) != change.before { first_wrong = first_wrong else at }
+        patched.push(change.after)
+        at += 1
+      }
+    }
+  }
+
+  if at != items.size { return :wrong_size }
+  if first_wrong is some(position) { :wrong_item(position) } else { :patched(patched) }
+}
+
+test "a script does what it would by hand, or is refused at the same item" (
+  steps: [ScriptStep; 4],
+) {
+  edits = script(steps)
+  for items in all_lists(6) {
+    outcome: Outcome = :patched(apply(numbers, items, edits)) catch conflict {
+      if conflict.path is [:index(position)] { :wrong_item(position) } else { :wrong_size }
+    }
+
+    expect outcome == by_hand(items, edits)
+  }
+}
+
 data Tree { label: Int, children: List<Tree> }
 type TreePatch = distinct Box<Record2<Leaf<Int>, Items<Tree, TreePatch>>>
 
