@@ -6,6 +6,9 @@
   that should match some other way, such as without case, can be normalized before they're stored.
 - Is content "unexpected" if the patch doesn't touch it? Here it isn't, so a patch still applies
   after someone changes another field or key.
+- Should the patch of a `Map<Text, Int?>` be savable as JSON? Here it isn't, and README.md gives a way
+  round. Allowing it needs another layout for `:replaced`, and patches that are already saved would
+  then no longer load.
 
 ## Rules that must always hold
 They take it that my own functions compare and rebuild faithfully.

@@ -47,7 +47,7 @@ variant, a map, a list and a recursive type. Run it with `stet run demo/main.ste
 
 ## Operations
 Each takes the differ first. A patch is a `P?`, where none changes nothing. It's plain data, which
-you can compare, match on, or save in a record that `is Json`.
+you can compare, match on, or save in a record that `is Json`, with [one limit](#saving-patches).
 
 | Call | Returns |
 |-|-|
@@ -95,6 +95,14 @@ Each takes the job first. Where one needs a differ, pass a function's name, or a
   recursive variant, write `match take` in `apart` and `rebuild`, so that each level isn't copied
   too. A differ recurses as deep as its value, and panics if the stack runs out. A linked list of
   50,000 fits the usual one.
+
+## Saving patches
+A patch carries values, so their types have to be ones that JSON can hold. And JSON has only one
+null, so the compiler refuses to save a patch in which one optional lies directly inside another.
+That's the patch of `optional` around `optional`, and of a map whose values are optional, such as
+`Map<Text, Int?>`, which has to tell a missing key from a none. To save one, put the inner optional
+in a record, as [tests/saving.tests](tests/saving.tests) does. A `List<Int?>` or an optional field
+needs nothing of the kind.
 
 ## What's proved, and what's tested
 The three laws are that a diff applied to the first value gives the second, that an inverse undoes

@@ -1,0 +1,78 @@
+// Patches that are saved as JSON read back as they were.
+
+import delta { Answer, Differ, Empty, Entries, Items, Job, Leaf, Optional, Record3 }
+import delta { apply, diff, empty, float, list, optional, plain, record1, record3, text, text_map }
+import json { Json }
+
+data Saved<P: Json> is Json { patch: P? }
+
+fn reloaded<P: Json + Copy + Owned>(patch: P?) -> P? {
+  json.decode<Saved<P>>(json.encode(Saved { patch })).patch
+}
+
+fn check_saved<T: Copy + Equal, P: Json + Copy + Equal + Owned>(differ: Differ<T, P>, a: T, b: T) {
+  patch = diff(differ, a, b)
+  expect reloaded(patch) == patch
+  expect apply(differ, a, reloaded(patch)) == b
+}
+
+type CountPatch = Optional<Int, Leaf<Int>>
+
+fn count(take job: Job<Int?, CountPatch>) -> Answer<Int?, CountPatch> { optional(job, plain) }
+
+type Form = (Int?, List<Int?>, Map<Int, Text>)
+type FormPatch = Record3<CountPatch, Items<Int?, CountPatch>, Entries<Int, Text, Leaf<Text>>>
+
+fn form(take job: Job<Form, FormPatch>) -> Answer<Form, FormPatch> {
+  record3(
+    job,
+    all => all,
+    (total, counts, notes) => (total, counts, notes),
+    "total",
+    count,
+    "counts",
+    counts => list(counts, count),
+    "notes",
+    notes => delta.map(notes, (a, b) => a < b, key => "{key}", text),
+  )
+}
+
+test "patches of records, optionals, lists and maps read back" (a: Form, b: Form) {
+  check_saved(form, a, b)
+}
+
+test "a patch that was saved earlier still means the same" {
+  saved = `{"patch":[{"replaced":[null,1]},[{"keep":1},{"remove":null}],[[7,{"changed":{"before":"a","after":"b"}}]]]}`
+  before: Form = (none, [some(5), none], Map.of_pairs([(7, "a")]))
+  after: Form = (1, [some(5)], Map.of_pairs([(7, "b")]))
+  expect apply(form, before, json.decode<Saved<FormPatch>>(saved).patch) == after
+}
+
+test "a leaf tells one none from another" (a: Int??, b: Int??) {
+  check_saved<Int??, Leaf<Int??>>(job => delta.leaf(job, (x, y) => x == y, _ => ""), a, b)
+}
+
+test "a saved NaN, infinity or -0 is still the content that's expected" {
+  odd = each(0.0 / 0.0, F64.infinity(), -0.0, 0.1)
+  expect apply(float, odd, reloaded(diff(float, odd, 1.0))) == 1.0
+}
+
+// JSON has one null, so it can't save the patch of a `Map<Text, Int?>`, which has to tell a missing
+// key from a none. This is README.md's way round that.
+data Limit { most: Int? }
+
+fn limit(take job: Job<Limit, CountPatch>) -> Answer<Limit, CountPatch> {
+  record1(job, value => value.most, most => Limit { most }, "", count)
+}
+
+type Limits = Map<Text, Limit>
+
+test "a map's optional values can be saved if each is in a record" (a: Limits, b: Limits) {
+  check_saved<Limits, Entries<Text, Limit, CountPatch>>(job => text_map(job, limit), a, b)
+}
+
+type Tags = Map<Text, ()>
+
+test "a key that holds nothing isn't taken for a missing one" (a: Tags, b: Tags) {
+  check_saved<Tags, Entries<Text, (), Empty>>(job => text_map(job, empty), a, b)
+}
