@@ -1,0 +1,137 @@
+// The package's laws, as words for claims. proved.stet shows which differs keep them.
+//
+// Each law is stated with `same`, which is the user's equality. It may be looser than `==`, as one
+// that ignores case is. No law mentions a format, so they hold however little that shows.
+
+import ./delta { Differ, apply, compose, diff, invert }
+
+pub type Same<T> = pure fn(T, T) -> Bool
+
+// Returns none if the patch is refused.
+pub fn applied<T: Copy + Owned, P>(differ: Differ<T, P>, take value: T, take patch: P?) -> T? {
+  some(apply(differ, value, patch) catch _ { return none })
+}
+
+// Returns none if the patches don't compose.
+pub fn composed<T, P: Owned>(differ: Differ<T, P>, take earlier: P?, take later: P?) -> P?? {
+  some(compose(differ, earlier, later) catch _ { return none })
+}
+
+// Both are refusals, or both are the same value.
+pub spec fn end_alike<T: Copy + Owned>(same: Same<T>, one: T?, other: T?) -> Bool {
+  if one is some(a) { other is some(b) and same(a, b) } else { other is none }
+}
+
+// Only values that are the same have no patch, and the patch between two turns one into the other.
+pub spec fn reaches<T: Copy + Owned, P: Copy + Owned>(
+  differ: Differ<T, P>,
+  same: Same<T>,
+  a: T,
+  b: T,
+) -> Bool {
+  if diff(differ, a, b) returns patch {
+    (patch is none) == same(a, b)
+      and if applied(differ, a, patch) returns patched { end_alike(same, patched, some(b)) }
+  }
+}
+
+// A patch treats values that are the same alike.
+pub spec fn is_fair<T: Copy + Owned, P: Copy + Owned>(
+  differ: Differ<T, P>,
+  same: Same<T>,
+  patch: P?,
+  a: T,
+  b: T,
+) -> Bool {
+  if same(a, b)
+      and applied(differ, a, patch) returns one
+      and applied(differ, b, patch) returns other {
+    end_alike(same, one, other)
+  }
+}
+
+// A patch turns a into b just if its inverse turns b into a.
+pub spec fn undoes<T: Copy + Owned, P: Copy + Owned>(
+  differ: Differ<T, P>,
+  same: Same<T>,
+  patch: P?,
+  a: T,
+  b: T,
+) -> Bool {
+  if invert(differ, patch) returns inverse
+      and applied(differ, a, patch) returns forward
+      and applied(differ, b, inverse) returns back {
+    end_alike(same, forward, some(b)) == end_alike(same, back, some(a))
+  }
+}
+
+// Composing two patches and applying the result ends just as applying them in turn does, whether
+// that's with a value or a refusal.
+pub spec fn composes<T: Copy + Owned, P: Copy + Owned>(
+  differ: Differ<T, P>,
+  same: Same<T>,
+  earlier: P?,
+  later: P?,
+  start: T,
+) -> Bool {
+  if composed(differ, earlier, later) returns both
+      and applied(differ, start, earlier) returns middle {
+    match middle {
+      none => if both is some(patch) and applied(differ, start, patch) returns end { end is none }
+      some(value) => if applied(differ, value, later) returns in_turn {
+        match both {
+          none => in_turn is none
+          some(patch) => if applied(differ, start, patch) returns end {
+            end_alike(same, end, in_turn)
+          }
+        }
+      }
+    }
+  }
+}
+
+// Any two values and any two patches.
+pub data Trial<T, P> { a: T, b: T, earlier: P?, later: P? }
+
+pub spec fn passes<T: Copy + Owned, P: Copy + Owned>(
+  differ: Differ<T, P>,
+  same: Same<T>,
+  trial: Trial<T, P>,
+) -> Bool {
+  reaches(differ, same, trial.a, trial.b)
+    and is_fair(differ, same, trial.earlier, trial.a, trial.b)
+    and undoes(differ, same, trial.earlier, trial.a, trial.b)
+    and composes(differ, same, trial.earlier, trial.later, trial.a)
+}
+
+// A proof's types have to be fixed, so its parts diff these. A patch has room for two values.
+pub data Value { id: Int }
+pub data Patch { one: Value, other: Value }
+pub type Part = Differ<Value, Patch>
+
+// A part's equality is given by a function that sorts values into kinds. Two values are the same if
+// they're of one kind. Every equivalence can be given that way, and nothing else can.
+pub type Kind = pure fn(Value) -> Int
+
+// What a proof assumes of a part.
+pub spec fn is_lawful(part: Part, kind: Kind) -> Bool {
+  opaque
+  every trial: Trial<Value, Patch> { passes(part, (a, b) => kind(a) == kind(b), trial) }
+}
+
+// Tells the prover which values and patches to try a part's laws on.
+pub proof fn use_laws(part: Part, kind: Kind, earlier: Patch?, later: Patch?, a: Value, b: Value) {
+  require is_lawful(part, kind)
+  claim passes(part, (x, y) => kind(x) == kind(y), Trial { a, b, earlier, later })
+}
+
+pub proof fn use_equality(part: Part, kind: Kind) {
+  require is_lawful(part, kind)
+  claim every a: Value {
+    every b: Value {
+      if diff(part, a, b) returns patch { (patch is none) == (kind(a) == kind(b)) }
+    }
+  } by {
+    use_laws(part, kind, none, none, a, b)
+  }
+}
