@@ -135,3 +135,24 @@ pub proof fn use_equality(part: Part, kind: Kind) {
     use_laws(part, kind, none, none, a, b)
   }
 }
+
+// Each of the part's operations ends with an answer or a conflict. Lists and maps need this too.
+pub spec fn answers(part: Part) -> Bool {
+  opaque
+  every trial: Trial<Value, Patch> { answers_on(part, trial) }
+}
+
+pub spec fn answers_on<T: Copy + Owned, P: Copy + Owned>(
+  differ: Differ<T, P>,
+  trial: Trial<T, P>,
+) -> Bool {
+  diff(differ, trial.a, trial.b) returns _
+    and applied(differ, trial.a, trial.earlier) returns _
+    and invert(differ, trial.earlier) returns _
+    and composed(differ, trial.earlier, trial.later) returns _
+}
+
+// Two lists are the same if their items are, position by position.
+pub spec fn same_items(kind: Kind, a: [Value], b: [Value]) -> Bool {
+  a.size == b.size and every i in 0..a.size { kind(a[i]) == kind(b[i]) }
+}

@@ -3,9 +3,9 @@
 //
 // The parts' differs are parameters, of which a proof knows nothing but the laws.
 
-import ./delta { Empty, Leaf, OneOf2, Optional, Record2, Variant2, invert }
+import ./delta { Empty, Items, Leaf, OneOf2, Optional, Record2, Variant2, invert }
 import ./laws { Kind, Part, Patch, Trial, Value }
-import ./laws { applied, end_alike, is_lawful, passes, use_equality, use_laws }
+import ./laws { answers, applied, end_alike, is_lawful, passes, same_items, use_equality, use_laws }
 
 // The harm of a missed conflict is that content is overwritten and lost. Then two different values
 // would be patched to the same one.
@@ -248,4 +248,37 @@ pub proof fn variant2_is_lawful(
       }
     }
   }
+}
+
+pub proof fn list_is_lawful(
+  part: Part,
+  kind: Kind,
+  trial: Trial<List<Value>, Items<Value, Patch>>,
+) {
+  require is_lawful(part, kind), answers(part)
+  claim laws.is_fair(
+    job => delta.list(job, part),
+    (a, b) => same_items(kind, a, b),
+    trial.earlier,
+    trial.a,
+    trial.b,
+  )
+  claim laws.undoes(
+    job => delta.list(job, part),
+    (a, b) => same_items(kind, a, b),
+    trial.earlier,
+    trial.a,
+    trial.b,
+  )
+  claim laws.composes(
+    job => delta.list(job, part),
+    (a, b) => same_items(kind, a, b),
+    trial.earlier,
+    trial.later,
+    trial.a,
+  )
+
+  delta.list_is_fair(part, kind, trial.earlier, trial.a, trial.b)
+  delta.list_undoes(part, kind, trial.earlier, trial.a, trial.b)
+  delta.list_composes(part, kind, trial.earlier, trial.later, trial.a)
 }

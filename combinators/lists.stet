@@ -52,6 +52,8 @@ fn ItemEdit.size_after(self) -> u32 {
 }
 
 fn push_edit<T, P>(edit edits: Items<T, P>, take step: ItemEdit<T, P>) {
+  claim identical(moves(edits), moves(old edits) + moves_of(step))
+
   if step is :keep(more)
       and edits.last() is some(:keep(kept))
       and kept.checked_add(more) is some(all) {
@@ -206,10 +208,19 @@ fn next_edit<T, P>(
   most: u32,
 ) -> ItemEdit<T, P> {
   require most > 0
+  spec unread = pending(old reversed)
   claim 0 < result.size_after() <= most
+  claim identical(moves(both), moves(old both) + unread[..removals(unread)])
+  claim identical(moves_of(result) + pending(reversed), unread[removals(unread)..])
+  claim removals(unread) < unread.size and identical(move_of(result), unread[removals(unread)])
   claim terminates
 
   loop {
+    spec passed = unread.size - pending(reversed).size
+
+    invariant 0 <= passed <= removals(unread)
+    invariant identical(moves(both), moves(old both) + unread[..passed])
+    invariant identical(pending(reversed), unread[passed..])
     decreases reversed.size
 
     step = next_item(edit reversed)

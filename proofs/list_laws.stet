@@ -1,0 +1,87 @@
+// `list` keeps each law, since its code follows the model, and the model does.
+
+part of delta
+
+proof fn list_applies(part: Part, items: List<Value>, edits: List<Edit>) {
+  claim if laws.applied<List<Value>, List<Edit>>(
+    job => list(job, part),
+    items,
+    some(edits),
+  ) returns end {
+    end == run(part, moves(edits), items)
+  }
+
+  apply_follows_model(part, items, edits)
+}
+
+internal proof fn list_is_fair(
+  part: Part,
+  kind: Kind,
+  patch: List<Edit>?,
+  a: List<Value>,
+  b: List<Value>,
+) {
+  require is_sound(part, kind)
+  claim laws.is_fair<List<Value>, List<Edit>>(
+    job => list(job, part),
+    (x, y) => laws.same_items(kind, x, y),
+    patch,
+    a,
+    b,
+  )
+
+  if patch is some(edits) and laws.same_items(kind, a, b) {
+    list_applies(part, a, edits)
+    list_applies(part, b, edits)
+    run_is_fair(part, kind, moves(edits), a, b)
+  }
+}
+
+internal proof fn list_undoes(
+  part: Part,
+  kind: Kind,
+  patch: List<Edit>?,
+  a: List<Value>,
+  b: List<Value>,
+) {
+  require is_sound(part, kind)
+  claim laws.undoes<List<Value>, List<Edit>>(
+    job => list(job, part),
+    (x, y) => laws.same_items(kind, x, y),
+    patch,
+    a,
+    b,
+  )
+
+  if patch is some(edits) and invert_items(part, edits) returns inverse {
+    invert_follows_model(part, edits)
+    list_applies(part, a, edits)
+    list_applies(part, b, inverse)
+    undo_undoes(part, kind, moves(edits), a, b)
+  }
+}
+
+internal proof fn list_composes(
+  part: Part,
+  kind: Kind,
+  earlier: List<Edit>?,
+  later: List<Edit>?,
+  start: List<Value>,
+) {
+  require is_sound(part, kind)
+  claim laws.composes<List<Value>, List<Edit>>(
+    job => list(job, part),
+    (x, y) => laws.same_items(kind, x, y),
+    earlier,
+    later,
+    start,
+  )
+
+  if earlier is some(first) and later is some(second) {
+    compose_follows_model(part, first, second)
+    merge_composes(part, kind, moves(first), moves(second), start)
+    list_applies(part, start, first)
+    if apply_items(part, start, first) returns middle { list_applies(part, middle, second) }
+    if compose_items(part, first, second) returns both { list_applies(part, start, both) }
+  }
+}
