@@ -256,28 +256,9 @@ pub proof fn list_is_lawful(
   trial: Trial<List<Value>, Items<Value, Patch>>,
 ) {
   require is_lawful(part, kind), answers(part)
-  claim laws.is_fair(
-    job => delta.list(job, part),
-    (a, b) => same_items(kind, a, b),
-    trial.earlier,
-    trial.a,
-    trial.b,
-  )
-  claim laws.undoes(
-    job => delta.list(job, part),
-    (a, b) => same_items(kind, a, b),
-    trial.earlier,
-    trial.a,
-    trial.b,
-  )
-  claim laws.composes(
-    job => delta.list(job, part),
-    (a, b) => same_items(kind, a, b),
-    trial.earlier,
-    trial.later,
-    trial.a,
-  )
+  claim passes(job => delta.list(job, part), (a, b) => same_items(kind, a, b), trial)
 
+  delta.list_reaches(part, kind, trial.a, trial.b)
   delta.list_is_fair(part, kind, trial.earlier, trial.a, trial.b)
   delta.list_undoes(part, kind, trial.earlier, trial.a, trial.b)
   delta.list_composes(part, kind, trial.earlier, trial.later, trial.a)

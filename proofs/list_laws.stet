@@ -85,3 +85,22 @@ internal proof fn list_composes(
     if compose_items(part, first, second) returns both { list_applies(part, start, both) }
   }
 }
+
+internal proof fn list_reaches(part: Part, kind: Kind, a: List<Value>, b: List<Value>) {
+  require is_sound(part, kind)
+  claim laws.reaches<List<Value>, List<Edit>>(
+    job => list(job, part),
+    (x, y) => laws.same_items(kind, x, y),
+    a,
+    b,
+  )
+
+  if diff_items(part, a, b) returns edits {
+    spec at_end = diff_items<Value, Patch>.given(part, a, b).loop(1).passes()
+    diff_follows_model(part, a, b)
+    diff_leads(part, kind, moves(edits), a, b, at_end)
+    diff_keeps_the_same(part, kind, moves(edits), a, b, at_end)
+    keeps_agree(edits)
+    list_applies(part, a, edits)
+  }
+}

@@ -36,6 +36,7 @@ proof fn use_answers(part: Part, earlier: Patch?, later: Patch?, a: Value, b: Va
 
 proof fn part_reaches(part: Part, kind: Kind, a: Value, b: Value) {
   require is_sound(part, kind)
+  claim ask(part, :diff(a, b)) is :diffed(_)
   claim matches(part, a, b) == (kind(a) == kind(b))
   claim if ask(part, :diff(a, b)) is :diffed(some(patch)) { turns(part, kind, patch, a, b) }
 
