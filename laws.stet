@@ -109,20 +109,30 @@ pub data Value { id: Int }
 pub data Patch { one: Value, other: Value }
 pub type Part = Differ<Value, Patch>
 
-// A part's equality is given by a function that sorts values into kinds. Two values are the same if
-// they're of one kind. Every equivalence can be given that way, and nothing else can.
-pub type Kind = pure fn(Value) -> Int
+// A part's equality is given by a function that picks one value to stand for all that are the same
+// as it, as making text lower case does. Every equivalence can be given so, and nothing else can.
+pub type Kind = pure fn(Value) -> Value
 
 // What a proof assumes of a part.
-pub spec fn is_lawful(part: Part, kind: Kind) -> Bool {
+pub spec fn is_lawful<T: Copy + Owned, P: Copy + Owned>(
+  part: Differ<T, P>,
+  kind: pure fn(T) -> T,
+) -> Bool {
   opaque
-  every trial: Trial<Value, Patch> { passes(part, (a, b) => kind(a) == kind(b), trial) }
+  every trial: Trial<T, P> { passes(part, (a, b) => identical(kind(a), kind(b)), trial) }
 }
 
 // Tells the prover which values and patches to try a part's laws on.
-pub proof fn use_laws(part: Part, kind: Kind, earlier: Patch?, later: Patch?, a: Value, b: Value) {
+pub proof fn use_laws<T: Copy + Owned, P: Copy + Owned>(
+  part: Differ<T, P>,
+  kind: pure fn(T) -> T,
+  earlier: P?,
+  later: P?,
+  a: T,
+  b: T,
+) {
   require is_lawful(part, kind)
-  claim passes(part, (x, y) => kind(x) == kind(y), Trial { a, b, earlier, later })
+  claim passes(part, (x, y) => identical(kind(x), kind(y)), Trial { a, b, earlier, later })
 }
 
 pub proof fn use_equality(part: Part, kind: Kind) {
@@ -155,4 +165,13 @@ pub spec fn answers_on<T: Copy + Owned, P: Copy + Owned>(
 // Two lists are the same if their items are, position by position.
 pub spec fn same_items(kind: Kind, a: [Value], b: [Value]) -> Bool {
   a.size == b.size and every i in 0..a.size { kind(a[i]) == kind(b[i]) }
+}
+
+// Two maps are the same if they hold the same at every key, where a missing key holds none.
+pub spec fn same_entries(
+  kind: pure fn(Value?) -> Value?,
+  a: Map<Int, Value>,
+  b: Map<Int, Value>,
+) -> Bool {
+  every key: Int { kind(a.get(key)) == kind(b.get(key)) }
 }

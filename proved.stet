@@ -3,7 +3,7 @@
 //
 // The parts' differs are parameters, of which a proof knows nothing but the laws.
 
-import ./delta { Empty, Items, Leaf, OneOf2, Optional, Record2, Variant2, invert }
+import ./delta { Empty, Entries, Items, Leaf, OneOf2, Optional, Record2, Variant2, invert }
 import ./laws { Kind, Part, Patch, Trial, Value }
 import ./laws { answers, applied, end_alike, is_lawful, passes, same_items, use_equality, use_laws }
 
@@ -262,4 +262,22 @@ pub proof fn list_is_lawful(
   delta.list_is_fair(part, kind, trial.earlier, trial.a, trial.b)
   delta.list_undoes(part, kind, trial.earlier, trial.a, trial.b)
   delta.list_composes(part, kind, trial.earlier, trial.later, trial.a)
+}
+
+// `map` only calls `by_key`, with `optional` as the differ of what each key holds. The ordering may
+// be any function at all.
+pub proof fn map_is_lawful(
+  comes_before: pure fn(Int, Int) -> Bool,
+  entry: delta.Differ<Value?, Optional<Value, Patch>>,
+  kind: pure fn(Value?) -> Value?,
+  trial: Trial<Map<Int, Value>, Entries<Int, Value, Patch>>,
+) {
+  require is_lawful(entry, kind)
+  claim passes(
+    job => delta.by_key(job, comes_before, delta.hide, entry),
+    (a, b) => laws.same_entries(kind, a, b),
+    trial,
+  )
+
+  delta.by_key_is_lawful(entry, kind, comes_before, trial)
 }

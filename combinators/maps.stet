@@ -26,7 +26,7 @@ pub fn text_map<V, P>(
   map(job, (a, b) => a < b, key => quoted(key), differ)
 }
 
-fn by_key<K: Key + Copy, V, C>(
+internal fn by_key<K: Key + Copy, V, C>(
   take job: Job<Map<K, V>, Map<K, C>>,
   comes_before: pure fn(K, K) -> Bool,
   format_key: pure fn(K) -> Text,

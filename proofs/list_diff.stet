@@ -163,7 +163,7 @@ proof fn diff_keeps_the_same(
   at_end: Int,
 ) {
   require is_sound(part, kind), is_diff(part, script, a, b, at_end), a.size != b.size or at_end == 0
-  claim only_keeps(script) == laws.same_items(kind, a, b)
+  claim only_keeps(script) == same_items(kind, a, b)
 
   if a.size != b.size {
     prove script[min(a.size, b.size) - at_end] is not :keep

@@ -24,13 +24,13 @@ internal proof fn list_is_fair(
   require is_sound(part, kind)
   claim laws.is_fair<List<Value>, List<Edit>>(
     job => list(job, part),
-    (x, y) => laws.same_items(kind, x, y),
+    (x, y) => same_items(kind, x, y),
     patch,
     a,
     b,
   )
 
-  if patch is some(edits) and laws.same_items(kind, a, b) {
+  if patch is some(edits) and same_items(kind, a, b) {
     list_applies(part, a, edits)
     list_applies(part, b, edits)
     run_is_fair(part, kind, moves(edits), a, b)
@@ -47,7 +47,7 @@ internal proof fn list_undoes(
   require is_sound(part, kind)
   claim laws.undoes<List<Value>, List<Edit>>(
     job => list(job, part),
-    (x, y) => laws.same_items(kind, x, y),
+    (x, y) => same_items(kind, x, y),
     patch,
     a,
     b,
@@ -71,7 +71,7 @@ internal proof fn list_composes(
   require is_sound(part, kind)
   claim laws.composes<List<Value>, List<Edit>>(
     job => list(job, part),
-    (x, y) => laws.same_items(kind, x, y),
+    (x, y) => same_items(kind, x, y),
     earlier,
     later,
     start,
@@ -90,7 +90,7 @@ internal proof fn list_reaches(part: Part, kind: Kind, a: List<Value>, b: List<V
   require is_sound(part, kind)
   claim laws.reaches<List<Value>, List<Edit>>(
     job => list(job, part),
-    (x, y) => laws.same_items(kind, x, y),
+    (x, y) => same_items(kind, x, y),
     a,
     b,
   )

@@ -4,6 +4,7 @@
 part of delta
 
 import ../laws { Kind, Part, Patch, Trial, Value, answers, answers_on, is_lawful, use_laws }
+import ../laws { same_entries, same_items }
 
 spec fn matches(part: Part, a: Value, b: Value) -> Bool { ask(part, :diff(a, b)) is :diffed(none) }
 

@@ -76,17 +76,16 @@ spec fn merge(part: Part, earlier: [Move], later: [Move]) -> [Move]? {
 }
 
 spec fn lists_alike(kind: Kind, one: [Value]?, other: [Value]?) -> Bool {
-  if one is some(a) { other is some(b) and laws.same_items(kind, a, b) } else { other is none }
+  if one is some(a) { other is some(b) and same_items(kind, a, b) } else { other is none }
 }
 
 proof fn alike_from_the_front(kind: Kind, a: [Value], b: [Value]) {
   require a.size > 0, b.size > 0
-  claim laws.same_items(kind, a, b)
-    == (kind(a[0]) == kind(b[0]) and laws.same_items(kind, a[1..], b[1..]))
+  claim same_items(kind, a, b) == (kind(a[0]) == kind(b[0]) and same_items(kind, a[1..], b[1..]))
 }
 
 proof fn run_is_fair(part: Part, kind: Kind, script: [Move], a: [Value], b: [Value]) {
-  require is_sound(part, kind), laws.same_items(kind, a, b)
+  require is_sound(part, kind), same_items(kind, a, b)
   claim lists_alike(kind, run(part, script, a), run(part, script, b))
 
   if script.size == 0 { return }
