@@ -7,6 +7,8 @@ import ./delta { Empty, Entries, Items, Leaf, OneOf2, Optional, Record2, Variant
 import ./laws { Kind, Part, Patch, Trial, Value }
 import ./laws { answers, applied, end_alike, is_lawful, passes, same_items, use_equality, use_laws }
 
+part proofs/wide_records
+
 // The harm of a missed conflict is that content is overwritten and lost. Then two different values
 // would be patched to the same one.
 pub proof fn no_content_is_lost(differ: Part, kind: Kind, patch: Patch?, a: Value, b: Value) {
@@ -268,7 +270,7 @@ pub proof fn list_is_lawful(
 // be any function at all.
 pub proof fn map_is_lawful(
   comes_before: pure fn(Int, Int) -> Bool,
-  entry: delta.Differ<Value?, Optional<Value, Patch>>,
+  entry: Differ<Value?, Optional<Value, Patch>>,
   kind: pure fn(Value?) -> Value?,
   trial: Trial<Map<Int, Value>, Entries<Int, Value, Patch>>,
 ) {

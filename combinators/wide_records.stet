@@ -58,6 +58,35 @@ pub fn record4<T, A, B, C, D, P1, P2, P3, P4>(
   name4: Str,
   differ4: Differ<D, P4>,
 ) -> Answer<T, Record4<P1, P2, P3, P4>> {
+  first_and_three(
+    job,
+    apart,
+    rebuild,
+    name1,
+    differ1,
+    rest => record3(
+      rest,
+      all => all,
+      (b, c, d) => (b, c, d),
+      name2,
+      differ2,
+      name3,
+      differ3,
+      name4,
+      differ4,
+    ),
+  )
+}
+
+// Takes the other fields' differ as a parameter, so that it can be proved for any lawful one.
+internal fn first_and_three<T, A, B, C, D, P1, P2, P3, P4>(
+  take job: Job<T, Record4<P1, P2, P3, P4>>,
+  apart: pure fn(take T) -> (A, B, C, D),
+  rebuild: pure fn(take A, take B, take C, take D) -> T,
+  name: Str,
+  differ: Differ<A, P1>,
+  others: Differ<(B, C, D), Record3<P2, P3, P4>>,
+) -> Answer<T, Record4<P1, P2, P3, P4>> {
   convert_patch(
     job,
     patch => (patch.0, some((patch.1, patch.2, patch.3))),
@@ -72,20 +101,10 @@ pub fn record4<T, A, B, C, D, P1, P2, P3, P4>(
         (a, (b, c, d))
       },
       (a, rest) => rebuild(a, rest.0, rest.1, rest.2),
-      name1,
-      differ1,
+      name,
+      differ,
       "",
-      rest => record3(
-        rest,
-        all => all,
-        (b, c, d) => (b, c, d),
-        name2,
-        differ2,
-        name3,
-        differ3,
-        name4,
-        differ4,
-      ),
+      others,
     ),
   )
 }
@@ -106,6 +125,36 @@ pub fn record5<T, A, B, C, D, E, P1, P2, P3, P4, P5>(
   name5: Str,
   differ5: Differ<E, P5>,
 ) -> Answer<T, Record5<P1, P2, P3, P4, P5>> {
+  first_and_four(
+    job,
+    apart,
+    rebuild,
+    name1,
+    differ1,
+    rest => record4(
+      rest,
+      all => all,
+      (b, c, d, e) => (b, c, d, e),
+      name2,
+      differ2,
+      name3,
+      differ3,
+      name4,
+      differ4,
+      name5,
+      differ5,
+    ),
+  )
+}
+
+internal fn first_and_four<T, A, B, C, D, E, P1, P2, P3, P4, P5>(
+  take job: Job<T, Record5<P1, P2, P3, P4, P5>>,
+  apart: pure fn(take T) -> (A, B, C, D, E),
+  rebuild: pure fn(take A, take B, take C, take D, take E) -> T,
+  name: Str,
+  differ: Differ<A, P1>,
+  others: Differ<(B, C, D, E), Record4<P2, P3, P4, P5>>,
+) -> Answer<T, Record5<P1, P2, P3, P4, P5>> {
   convert_patch(
     job,
     patch => (patch.0, some((patch.1, patch.2, patch.3, patch.4))),
@@ -120,22 +169,10 @@ pub fn record5<T, A, B, C, D, E, P1, P2, P3, P4, P5>(
         (a, (b, c, d, e))
       },
       (a, rest) => rebuild(a, rest.0, rest.1, rest.2, rest.3),
-      name1,
-      differ1,
+      name,
+      differ,
       "",
-      rest => record4(
-        rest,
-        all => all,
-        (b, c, d, e) => (b, c, d, e),
-        name2,
-        differ2,
-        name3,
-        differ3,
-        name4,
-        differ4,
-        name5,
-        differ5,
-      ),
+      others,
     ),
   )
 }
@@ -158,6 +195,38 @@ pub fn record6<T, A, B, C, D, E, F, P1, P2, P3, P4, P5, P6>(
   name6: Str,
   differ6: Differ<F, P6>,
 ) -> Answer<T, Record6<P1, P2, P3, P4, P5, P6>> {
+  first_and_five(
+    job,
+    apart,
+    rebuild,
+    name1,
+    differ1,
+    rest => record5(
+      rest,
+      all => all,
+      (b, c, d, e, f) => (b, c, d, e, f),
+      name2,
+      differ2,
+      name3,
+      differ3,
+      name4,
+      differ4,
+      name5,
+      differ5,
+      name6,
+      differ6,
+    ),
+  )
+}
+
+internal fn first_and_five<T, A, B, C, D, E, F, P1, P2, P3, P4, P5, P6>(
+  take job: Job<T, Record6<P1, P2, P3, P4, P5, P6>>,
+  apart: pure fn(take T) -> (A, B, C, D, E, F),
+  rebuild: pure fn(take A, take B, take C, take D, take E, take F) -> T,
+  name: Str,
+  differ: Differ<A, P1>,
+  others: Differ<(B, C, D, E, F), Record5<P2, P3, P4, P5, P6>>,
+) -> Answer<T, Record6<P1, P2, P3, P4, P5, P6>> {
   convert_patch(
     job,
     patch => (patch.0, some((patch.1, patch.2, patch.3, patch.4, patch.5))),
@@ -172,24 +241,10 @@ pub fn record6<T, A, B, C, D, E, F, P1, P2, P3, P4, P5, P6>(
         (a, (b, c, d, e, f))
       },
       (a, rest) => rebuild(a, rest.0, rest.1, rest.2, rest.3, rest.4),
-      name1,
-      differ1,
+      name,
+      differ,
       "",
-      rest => record5(
-        rest,
-        all => all,
-        (b, c, d, e, f) => (b, c, d, e, f),
-        name2,
-        differ2,
-        name3,
-        differ3,
-        name4,
-        differ4,
-        name5,
-        differ5,
-        name6,
-        differ6,
-      ),
+      others,
     ),
   )
 }
