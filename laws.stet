@@ -135,7 +135,7 @@ pub proof fn use_laws<T: Copy + Owned, P: Copy + Owned>(
   claim passes(part, (x, y) => identical(kind(x), kind(y)), Trial { a, b, earlier, later })
 }
 
-pub proof fn use_equality(part: Part, kind: Kind) {
+pub proof fn use_equality<P: Copy + Owned>(part: Differ<Value, P>, kind: Kind) {
   require is_lawful(part, kind)
   claim every a: Value {
     every b: Value {

@@ -157,7 +157,7 @@ pub fn variant6<T, A, B, C, D, E, F, P1, P2, P3, P4, P5, P6>(
 }
 
 // A `variant2` whose second case is the rest, with a patch that has all the cases side by side.
-fn first_or_rest<T, A, Rest, P, P1, RestChange>(
+internal fn first_or_rest<T, A, Rest, P, P1, RestChange>(
   take job: Job<T, Choice<T, P>>,
   apart: pure fn(take T) -> OneOf2<A, Rest>,
   rebuild: pure fn(take OneOf2<A, Rest>) -> T,
@@ -188,7 +188,7 @@ fn first_or_rest<T, A, Rest, P, P1, RestChange>(
   )
 }
 
-fn nest3<A, B, C>(take flat: OneOf3<A, B, C>) -> OneOf2<A, OneOf2<B, C>> {
+internal fn nest3<A, B, C>(take flat: OneOf3<A, B, C>) -> OneOf2<A, OneOf2<B, C>> {
   match take flat {
     :first(a) => :first(a)
     :second(b) => :second(:first(b))
@@ -196,7 +196,7 @@ fn nest3<A, B, C>(take flat: OneOf3<A, B, C>) -> OneOf2<A, OneOf2<B, C>> {
   }
 }
 
-fn flatten3<A, B, C>(take nested: OneOf2<A, OneOf2<B, C>>) -> OneOf3<A, B, C> {
+internal fn flatten3<A, B, C>(take nested: OneOf2<A, OneOf2<B, C>>) -> OneOf3<A, B, C> {
   match take nested {
     :first(a) => :first(a)
     :second(:first(b)) => :second(b)
@@ -204,7 +204,7 @@ fn flatten3<A, B, C>(take nested: OneOf2<A, OneOf2<B, C>>) -> OneOf3<A, B, C> {
   }
 }
 
-fn nest4<A, B, C, D>(take flat: OneOf4<A, B, C, D>) -> OneOf2<A, OneOf3<B, C, D>> {
+internal fn nest4<A, B, C, D>(take flat: OneOf4<A, B, C, D>) -> OneOf2<A, OneOf3<B, C, D>> {
   match take flat {
     :first(a) => :first(a)
     :second(b) => :second(:first(b))
@@ -213,7 +213,7 @@ fn nest4<A, B, C, D>(take flat: OneOf4<A, B, C, D>) -> OneOf2<A, OneOf3<B, C, D>
   }
 }
 
-fn flatten4<A, B, C, D>(take nested: OneOf2<A, OneOf3<B, C, D>>) -> OneOf4<A, B, C, D> {
+internal fn flatten4<A, B, C, D>(take nested: OneOf2<A, OneOf3<B, C, D>>) -> OneOf4<A, B, C, D> {
   match take nested {
     :first(a) => :first(a)
     :second(:first(b)) => :second(b)
@@ -222,7 +222,9 @@ fn flatten4<A, B, C, D>(take nested: OneOf2<A, OneOf3<B, C, D>>) -> OneOf4<A, B,
   }
 }
 
-fn nest5<A, B, C, D, E>(take flat: OneOf5<A, B, C, D, E>) -> OneOf2<A, OneOf4<B, C, D, E>> {
+internal fn nest5<A, B, C, D, E>(
+  take flat: OneOf5<A, B, C, D, E>,
+) -> OneOf2<A, OneOf4<B, C, D, E>> {
   match take flat {
     :first(a) => :first(a)
     :second(b) => :second(:first(b))
@@ -232,7 +234,9 @@ fn nest5<A, B, C, D, E>(take flat: OneOf5<A, B, C, D, E>) -> OneOf2<A, OneOf4<B,
   }
 }
 
-fn flatten5<A, B, C, D, E>(take nested: OneOf2<A, OneOf4<B, C, D, E>>) -> OneOf5<A, B, C, D, E> {
+internal fn flatten5<A, B, C, D, E>(
+  take nested: OneOf2<A, OneOf4<B, C, D, E>>,
+) -> OneOf5<A, B, C, D, E> {
   match take nested {
     :first(a) => :first(a)
     :second(:first(b)) => :second(b)
@@ -242,7 +246,7 @@ fn flatten5<A, B, C, D, E>(take nested: OneOf2<A, OneOf4<B, C, D, E>>) -> OneOf5
   }
 }
 
-fn nest6<A, B, C, D, E, F>(
+internal fn nest6<A, B, C, D, E, F>(
   take flat: OneOf6<A, B, C, D, E, F>,
 ) -> OneOf2<A, OneOf5<B, C, D, E, F>> {
   match take flat {
@@ -255,7 +259,7 @@ fn nest6<A, B, C, D, E, F>(
   }
 }
 
-fn flatten6<A, B, C, D, E, F>(
+internal fn flatten6<A, B, C, D, E, F>(
   take nested: OneOf2<A, OneOf5<B, C, D, E, F>>,
 ) -> OneOf6<A, B, C, D, E, F> {
   match take nested {
