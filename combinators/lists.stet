@@ -51,6 +51,14 @@ fn ItemEdit.size_after(self) -> u32 {
   }
 }
 
+spec fn items_met<T, P>(edits: [ItemEdit<T, P>]) -> Int {
+  edits.sum(step => Int(step.size_before()))
+}
+
+spec fn items_left<T, P>(edits: [ItemEdit<T, P>]) -> Int {
+  edits.sum(step => Int(step.size_after()))
+}
+
 fn push_edit<T, P>(edit edits: Items<T, P>, take step: ItemEdit<T, P>) {
   claim identical(moves(edits), moves(old edits) + moves_of(step))
 
@@ -114,14 +122,23 @@ fn diff_items<T: Copy, P>(
 
 fn apply_items<T, P>(differ: Differ<T, P>, take items: List<T>, take edits: Items<T, P>) -> List<T>
     fails Difference {
+  // No patch, valid or not, runs past the end of the list.
+  claim before next_item<T>(rest) { rest.size > 0 } except [differ]
+
   expect_size(edits, items.size)
 
   var patched = List<T>(), unread = take items, index = 0
   unread.reverse()
-  for step in take edits {
+  for at, step in take edits {
+    invariant index == items_met((old edits)[..at]) and index + unread.size == items_met(old edits)
+
     covered = step.size_before()
     match take step {
-      :keep(count) => for _ in 0..count { patched.push(next_item(edit unread)) }
+      :keep(count) => for done in 0..count {
+        invariant index + done + unread.size == items_met(old edits)
+
+        patched.push(next_item(edit unread))
+      }
       :insert(item) => patched.push(item)
       :remove(item) => expect_item(differ, item, next_item(edit unread))
       :change(change) => patched.push(apply_change(differ, next_item(edit unread), change))
@@ -160,17 +177,27 @@ fn compose_items<T, P>(
   take earlier: Items<T, P>,
   take later: Items<T, P>,
 ) -> Items<T, P> fails Difference {
+  // No later patch, valid or not, runs past the end of the earlier one.
+  claim before next_item<ItemEdit<T, P>>(rest) { rest.size > 0 } except [differ]
+
   expect_size(later, earlier.sum(step => Int(step.size_after())))
 
   var both = Items<T, P>(), unread = take earlier, index = 0
   unread.reverse()
-  for step in take later {
+  for at, step in take later {
+    invariant index == items_met((old later)[..at])
+    invariant index + items_left(unread) == items_met(old later)
+
     covered = step.size_before()
     match take step {
       :insert(item) => both.push(:insert(item))
       :keep(count) => {
         var left = count
         while left > 0 {
+          invariant left <= count
+            and index + count - left + items_left(unread) == items_met(old later)
+          decreases left
+
           first = next_edit(edit unread, edit both, left)
           left -= first.size_after()
           push_edit(edit both, first)
@@ -209,7 +236,9 @@ fn next_edit<T, P>(
 ) -> ItemEdit<T, P> {
   require most > 0
   spec unread = pending(old reversed)
+  claim before next_item<ItemEdit<T, P>>(rest) { items_left(old reversed) == 0 or rest.size > 0 }
   claim 0 < result.size_after() <= most
+  claim items_left(reversed) == items_left(old reversed) - result.size_after()
   claim identical(moves(both), moves(old both) + unread[..removals(unread)])
   claim identical(moves_of(result) + pending(reversed), unread[removals(unread)..])
   claim removals(unread) < unread.size and identical(move_of(result), unread[removals(unread)])
@@ -218,6 +247,7 @@ fn next_edit<T, P>(
   loop {
     spec passed = unread.size - pending(reversed).size
 
+    invariant items_left(reversed) == items_left(old reversed)
     invariant 0 <= passed <= removals(unread)
     invariant identical(moves(both), moves(old both) + unread[..passed])
     invariant identical(pending(reversed), unread[passed..])

@@ -361,9 +361,7 @@ proof fn stops_changing_a_change(
 
   require unread.get(removals(unread)) == some(:change(first)), later[n] == :change(second)
 
-  claim if compose_items(part, earlier, later) fails _ {
-    merge_moves(part, :change(first), :change(second)) is none
-  }
+  claim if compose_items(part, earlier, later) fails _ { joined(part, first, second) is none }
 
   if compose_items(part, earlier, later) fails _ {
     prove compose_items<Value, Patch>.given(part, earlier, later).loop(1).passes() == n
