@@ -3,7 +3,7 @@
 // Each law is stated with `same`, which is the user's equality. It may be looser than `==`, as one
 // that ignores case is. No law mentions a format, so they hold however little that shows.
 
-import ./delta { Differ, apply, compose, diff, invert }
+import ./delta { Differ, apply, changes, compose, diff, invert }
 
 pub type Same<T> = pure fn(T, T) -> Bool
 
@@ -174,4 +174,17 @@ pub spec fn same_entries(
   b: Map<Int, Value>,
 ) -> Bool {
   every key: Int { kind(a.get(key)) == kind(b.get(key)) }
+}
+
+// If two values have a patch, its report isn't empty.
+pub spec fn reports<T: Copy + Owned, P: Copy + Owned>(differ: Differ<T, P>, a: T, b: T) -> Bool {
+  if diff(differ, a, b) returns some(patch) and changes(differ, some(patch)) returns listed {
+    listed.size > 0
+  }
+}
+
+pub spec fn reports_all<T: Copy + Owned, P: Copy + Owned>(part: Differ<T, P>) -> Bool {
+  every a: T {
+    every b: T { reports(part, a, b) }
+  }
 }

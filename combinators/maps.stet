@@ -43,15 +43,7 @@ internal fn by_key<K: Key + Copy, V, C>(
     },
     on_invert: patch => invert_entries(patch, entry),
     on_compose: (earlier, later) => { compose_entries(earlier, later, format_key, entry) },
-    on_report: patch => {
-      var differences = List<Difference>()
-      for (key, change) in take in_key_order(patch, comes_before) {
-        inside = report_change(entry, change)
-        differences.append(all_under(:key(format_key(key)), inside))
-      }
-
-      differences
-    },
+    on_report: patch => report_entries(patch, comes_before, format_key, entry),
     on_render: entries => {
       var written = List<Text>()
       for (key, value) in take in_key_order(entries, comes_before) {
@@ -133,6 +125,21 @@ fn compose_entries<K: Key + Copy, V, C>(
   }
 
   both
+}
+
+fn report_entries<K: Key + Copy, V, C>(
+  take patch: Map<K, C>,
+  comes_before: pure fn(K, K) -> Bool,
+  format_key: pure fn(K) -> Text,
+  entry: Differ<V?, C>,
+) -> List<Difference> {
+  var differences = List<Difference>()
+  for (key, change) in take in_key_order(patch, comes_before) {
+    inside = report_change(entry, change)
+    differences.append(all_under(:key(format_key(key)), inside))
+  }
+
+  differences
 }
 
 fn in_key_order<K: Key, V>(
