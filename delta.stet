@@ -15,7 +15,8 @@ part combinators/choices, combinators/variants, combinators/wide_variants
 part combinators/maps, combinators/lists
 part proofs/parts, proofs/moves, proofs/scripts
 part proofs/list_apply, proofs/list_compose, proofs/list_diff, proofs/list_laws
-part proofs/map_loops, proofs/map_laws, proofs/loop_reports
+part proofs/map_loops, proofs/map_laws
+part proofs/loop_reports, proofs/panics
 
 // Diffs and patches values of type T. Its patches have the type P.
 pub type Differ<T, P> = pure fn(take Job<T, P>) -> Answer<T, P>
