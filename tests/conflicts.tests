@@ -1,0 +1,72 @@
+// A conflict says where it is, and has what was expected and what was found the right way round.
+
+import delta { Answer, Differ, Job, Leaf, OneOf2, Optional, Record2, Variant2 }
+import delta { apply, compose, convert, diff, optional, plain, record2, variant2 }
+
+type Point = (Int, Int)
+type PointPatch = Record2<Leaf<Int>, Leaf<Int>>
+
+fn point(take job: Job<Point, PointPatch>) -> Answer<Point, PointPatch> {
+  record2(job, xy => xy, (x, y) => (x, y), "x", plain, "y", plain)
+}
+
+type MarkPatch = Optional<Point, PointPatch>
+
+fn mark(take job: Job<Point?, MarkPatch>) -> Answer<Point?, MarkPatch> { optional(job, point) }
+
+// The patch from `expected` to `next` meets `found`, both as a value and as what another patch has
+// made of `start`. Returns the conflict, which has to be the same both ways.
+fn clash<T: Copy, P: Copy>(differ: Differ<T, P>, start: T, found: T, expected: T, next: T) -> Text {
+  patch = diff(differ, expected, next)
+  _ = apply(differ, found, patch) catch conflict {
+    expect compose(differ, diff(differ, start, found), patch) fails other and other == conflict
+    return "{conflict}"
+  }
+
+  "accepted"
+}
+
+test "a conflict names the field that it's in" {
+  expect clash(point, (0, 0), (1, 0), (2, 0), (3, 0)) == "x: expected 2, but found 1"
+  expect clash(point, (0, 0), (0, 1), (0, 2), (0, 3)) == "y: expected 2, but found 1"
+}
+
+test "of several mismatches, a conflict names the first" {
+  expect clash(point, (0, 0), (1, 1), (2, 2), (3, 3)) == "x: expected 2, but found 1"
+  expect clash(mark, none, (1, 1), (2, 2), none) == "x: expected 2, but found 1"
+}
+
+type Side = OneOf2<Int, Int>
+type SidePatch = Variant2<Side, Leaf<Int>, Leaf<Int>>
+
+fn side(take job: Job<Side, SidePatch>) -> Answer<Side, SidePatch> {
+  variant2(job, all => all, all => all, "left", plain, "right", plain)
+}
+
+test "a conflict names the case that it's in" {
+  expect clash(side, :first(0), :first(1), :first(2), :first(3)) == "left: expected 2, but found 1"
+  expect clash(side, :second(0), :second(1), :second(2), :second(3))
+    == "right: expected 2, but found 1"
+}
+
+type Loose = OneOf2<Int, Int?>
+type LoosePatch = Variant2<Loose, Leaf<Int>, Optional<Int, Leaf<Int>>>
+
+// Neither case has a name, so a conflict has to ask their differs what they expect.
+fn loose(take job: Job<Loose, LoosePatch>) -> Answer<Loose, LoosePatch> {
+  variant2(
+    job,
+    all => all,
+    all => all,
+    "",
+    number => convert<Int, Int, Leaf<Int>>(number, n => n, n => n, plain),
+    "",
+    maybe => optional(maybe, plain),
+  )
+}
+
+test "a nameless case is described by the value that a patch expects or leaves" {
+  expect clash(loose, :second(none), :second(5), :first(2), :first(3)) == "expected 2, but found 5"
+  expect clash(loose, :first(0), :first(1), :second(none), :second(3))
+    == "expected none, but found 1"
+}
