@@ -27,6 +27,25 @@ pub proof fn no_content_is_lost(differ: Part, kind: Kind, patch: Patch?, a: Valu
   }
 }
 
+// A part with a loose equality and a format that shows nothing.
+fn hidden_parity(take job: delta.Job<Value, Patch>) -> delta.Answer<Value, Patch> {
+  delta.convert_patch(
+    job,
+    patch => Leaf { before: patch.one, after: patch.other },
+    (leaf: Leaf<Value>) => Patch { one: leaf.before, other: leaf.after },
+    inner => delta.leaf(inner, (a, b) => parity(a) == parity(b), _ => "***"),
+  )
+}
+
+fn parity(value: Value) -> Value { Value { id: value.id & 1 } }
+
+// The proofs here would say nothing if no part could be what they assume.
+pub proof fn a_part_can_be_lawful(trial: Trial<Value, Patch>) {
+  claim passes(hidden_parity, (a, b) => parity(a) == parity(b), trial)
+  claim laws.answers_on(hidden_parity, trial)
+  claim reports(hidden_parity, trial.a, trial.b)
+}
+
 pub proof fn leaf_is_lawful(
   equal: pure fn(Value, Value) -> Bool,
   format: pure fn(Value) -> Text,
