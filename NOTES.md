@@ -23,7 +23,8 @@ They take it that my own functions compare and rebuild faithfully.
 - "The same" means by the user's equality, so with one that ignores case, undo may not restore case.
 - A change composed with its undoing isn't none. It reports nothing, but still expects its old content.
 - A patch is refused by the value that it has already made, if it changes a leaf, a case or a key.
-- A conflict names only the first mismatch that's found.
+- A conflict names only the first mismatch that's found. In a list, it gives the item's position
+  before the patch, or for a composition, between the two patches.
 - A Map's order isn't part of its value. A patch keeps the order of the entries that stay, and adds
   new ones last, in key order. So undoing a removal puts that key last.
 - A report gives a removed list item's old position, and any other item's new one.

@@ -105,22 +105,48 @@ in a record, as [tests/saving.tests](tests/saving.tests) does. A `List<Int?>` or
 needs nothing of the kind.
 
 ## What's proved, and what's tested
-The three laws are that a diff applied to the first value gives the second, that an inverse undoes
-its patch, and that a composed patch gives the same result or refusal as its two patches in turn.
+There are four laws, which [laws.stet](laws.stet) states. In each, "the same" is by your equality,
+which may be as loose as one that ignores case. They hold however little your formats show.
+1. Only values that are the same have no diff, and a diff applied to the first gives the second.
+2. A patch treats values that are the same alike.
+3. An inverse undoes its patch.
+4. A composed patch gives the same result or refusal as its two patches in turn.
 
-**Proved,** in [proved.stet](proved.stet), for calls that return:
-- `leaf` (given an exact equality), `plain` and `text` keep the laws, and a `plain` patch accepts
-  only the value that it replaces.
-- `record2`, `variant2`, `optional`, `convert`, `convert_patch` and `recursive` keep the laws, given
-  any differs for their parts that do, and faithful functions.
+**Proved,** in [proved.stet](proved.stet) and proofs/, for calls that return:
+- `leaf` (given any equivalence), `plain`, `text`, `float` and `empty` keep the laws. A `leaf` or
+  `plain` patch accepts just the values that are equal to the one that it replaces.
+- `list`, `optional`, `record1` to `record3`, `variant2`, `convert`, `convert_patch` and `recursive`
+  keep the laws, given faithful functions and any differs for their parts that do. That covers
+  patches that no diff would make. `list` also assumes that the calls of its items' differ return.
+- Patching a map a key at a time keeps the laws, with any ordering, if the differ of what each key
+  holds does. For `map`, that differ is `optional`.
+- Adding a field to a record of three to five keeps the laws, and so does adding a case to a variant.
+  That's how `record4` to `record6` and `variant3` to `variant6` are built.
 - With a differ that keeps the laws, no patch takes two different values to the same one, so it
   can't overwrite content that it doesn't carry.
+- Each of those combinators and steps gives every diff a report that isn't empty, if its parts do.
 
-Those proofs are checked with Ints as the parts, and the code is the same for every type. Each is
-about one combinator, so a whole recursive differ isn't proved, and nor is the absence of panics.
+**Proved not to panic,** in [proofs/panics.stet](proofs/panics.stet), on any value and any patch:
+`leaf`, `empty`, `record1`, `record2`, `optional`, `variant2`, `convert_patch`, `list` and patching
+a map by key, of which the other combinators are made, and the operations that call a differ. That
+assumes that the parts' differs answer the jobs that they're given and report their diffs, as each
+of these is proved to, and that your own functions return. For `list`, it leaves out counting the
+items in a patch, which can only overflow if that has more than 2^31 edits.
 
-**Only tested:** the laws for maps, lists, `float`, `empty`, `record1`, wider records and variants,
-and whole recursive types; all reports and the wording of conflicts; that a refusal leaves your
-value alone; and saving patches as JSON. The tests try every pair of patches among a few values,
-and check generated editing sessions against snapshots. A script runs a million entries, and a chain
-2,000 deep, through every operation.
+**Where the proofs stop:**
+- Each is about one combinator or one step, with parts that it knows nothing of but the laws. So a
+  whole differ isn't proved, recursive or not, and nor is that it ends, or fits in the stack.
+- They're checked with one type for the parts, and with Ints for keys, all formatted alike. The code
+  is the same for every type.
+- A few functions only hand their arguments to proved ones, and that handing on is only tested. They
+  are `map`, `text_map`, `record4` to `record6` and `variant3` to `variant6`.
+
+**Only tested:** whole differs; what a report says, and that a composed or inverted patch has one;
+a conflict's path and wording; the order of a patched map's keys; that a patch leaves alone what it
+doesn't mention; that a refusal leaves your value alone; and saving patches as JSON. The tests try
+every pair of patches among a few values, also with a format that hides everything and an equality
+that ignores case. They check list patches against a plain model, and generated editing sessions
+against snapshots. A script runs a million entries, and a chain 2,000 deep, through every operation.
+
+**Checked as it runs:** a differ that returns the answer to another job panics. So does one whose
+functions disagree about whether two values differ, if that leaves a conflict with nothing to name.
