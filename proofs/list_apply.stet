@@ -6,14 +6,9 @@ part of delta
 
 type Edit = ItemEdit<Value, Patch>
 
-proof fn moves_join(a: [Edit], b: [Edit]) { claim moves(a + b) == moves(a) + moves(b) }
-
 proof fn moves_from(edits: [Edit], at: Int) {
   require 0 <= at < edits.size
   claim moves(edits[at..]) == moves_of(edits[at]) + moves(edits[at + 1..])
-
-  moves_join([edits[at]], edits[at + 1..])
-  prove edits[at..] == [edits[at]] + edits[at + 1..]
 }
 
 // How many items a script meets in the list that it's applied to, and leaves in the result.
@@ -38,10 +33,7 @@ proof fn run_keeps(part: Part, count: Int, rest: [Move], items: [Value]) {
       before(items[..count], run(part, rest, items[count..]))
     }
 
-  if count > 0 and items.size > 0 {
-    prove (keeps<Value, Patch>(count) + rest)[1..] == keeps<Value, Patch>(count - 1) + rest
-    run_keeps(part, count - 1, rest, items[1..])
-  }
+  if count > 0 and items.size > 0 { run_keeps(part, count - 1, rest, items[1..]) }
 }
 
 // What one edit makes of the items that it meets.
@@ -73,11 +65,7 @@ proof fn run_by_edits(part: Part, edits: [Edit], n: Int, items: [Value], at: Int
   sizes_agree(edits[n + 1..])
   prove next <= items.size and next + size_met(moves(edits[n + 1..])) == items.size
   moves_from(edits, n)
-  if edits[n] is :keep(count) {
-    run_keeps(part, count, moves(edits[n + 1..]), items[at..])
-  } else {
-    prove moves(edits[n..])[1..] == moves(edits[n + 1..])
-  }
+  if edits[n] is :keep(count) { run_keeps(part, count, moves(edits[n + 1..]), items[at..]) }
 }
 
 // `reversed` holds the last of the items, so that the next one can be popped.

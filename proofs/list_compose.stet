@@ -9,7 +9,6 @@ proof fn pending_reversed(edits: [Edit]) {
   if edits.size == 0 { return }
   pending_reversed(edits[1..])
   moves_from(edits, 0)
-  prove edits.reversed()[..edits.size - 1] == edits[1..].reversed()
 }
 
 proof fn merge_needs_size(part: Part, earlier: [Move], later: [Move]) {
@@ -71,9 +70,6 @@ proof fn passing_adds_up(
   require has_passed(unread, both, count, unread2, both2),
     has_passed(unread2, both2, more, unread3, both3)
   claim has_passed(unread, both, count + more, unread3, both3)
-
-  prove unread[..unread.size - unread3.size]
-    == unread[..unread.size - unread2.size] + unread2[..unread2.size - unread3.size]
 }
 
 proof fn passes_next_edit(unread: [Move], both: [Move], first: Edit, rest: [Move]) {
@@ -85,10 +81,6 @@ proof fn passes_next_edit(unread: [Move], both: [Move], first: Edit, rest: [Move
     rest,
     both + unread[..removals(unread)] + moves_of(first),
   )
-
-  prove unread[..unread.size - rest.size] == unread[..removals(unread)] + moves_of(first)
-  prove size_left(unread[..removals(unread)]) == 0
-  prove size_left(moves_of(first)) == first.size_after()
 }
 
 proof fn meets_next_edit(unread: [Move], first: Edit, rest: [Move]) {

@@ -86,9 +86,6 @@ proof fn diff_inserts(part: Part, a: List<Value>, b: List<Value>, n: Int) {
   }
 
   diff_inserts(part, a, b, n - 1)
-  prove moves(diff_items<Value, Patch>.given(part, a, b).loop(3).after(n).edits)
-    == moves(diff_items<Value, Patch>.given(part, a, b).loop(3).after(n - 1).edits)
-      + [move_at(part, olds, news, olds.size + n - 1)]
 }
 
 proof fn diff_keeps_the_end(part: Part, a: List<Value>, b: List<Value>, n: Int) {
@@ -111,8 +108,6 @@ proof fn diff_keeps_the_end(part: Part, a: List<Value>, b: List<Value>, n: Int) 
   }
 
   diff_keeps_the_end(part, a, b, n - 1)
-  prove moves(diff_items<Value, Patch>.given(part, a, b).loop(4).after(n).edits)
-    == moves(diff_items<Value, Patch>.given(part, a, b).loop(4).after(n - 1).edits) + [Move.keep]
 }
 
 proof fn diff_follows_model(part: Part, a: List<Value>, b: List<Value>) {
@@ -134,9 +129,9 @@ proof fn diff_leads(part: Part, kind: Kind, script: [Move], a: [Value], b: [Valu
 
   if script.size == 0 { return }
   leads_by_moves(part, kind, script, a, b)
-  prove script[0] == move_at(part, a[..a.size - at_end], b[..b.size - at_end], 0)
+
+  // The first move is a removal, an insertion, or else about an item of each list.
   if a.size > at_end and b.size == at_end {
-    part_reaches(part, kind, a[0], a[0])
     diff_leads(part, kind, script[1..], a[1..], b, at_end)
   } else if a.size == at_end and b.size > at_end {
     diff_leads(part, kind, script[1..], a, b[1..], at_end)
@@ -166,6 +161,7 @@ proof fn diff_keeps_the_same(
   claim only_keeps(script) == same_items(kind, a, b)
 
   if a.size != b.size {
+    // Where the shorter list runs out, an item is inserted or removed.
     prove script[min(a.size, b.size) - at_end] is not :keep
   } else {
     prove every at in 0..a.size { (script[at] is :keep) == (kind(a[at]) == kind(b[at])) } by {

@@ -96,7 +96,6 @@ proof fn simplify_keeps_change(part: Part, edits: List<Edit>, at: Int, n: Int) {
     simplify_keeps_change(part, edits, at, n - 1)
   } else {
     simplify_adds_change(part, edits, at)
-    prove simple.size > 0 and simple[simple.size - 1] == edits[at]
   }
 }
 
@@ -127,28 +126,11 @@ proof fn growth_is_reported(part: Part, edits: [Edit]) {
   claim growth(edits) == 0 or any step in edits { is_reported(part, step) }
 }
 
-proof fn moves_have_edit(edits: [Edit], at: Int) {
-  require 0 <= at < edits.size, edits[at] is not :keep(_)
-  claim moves(edits).has(move_of(edits[at]))
-
-  if at < edits.size - 1 { moves_have_edit(edits[..edits.size - 1], at) }
-}
-
-proof fn part_reports(part: Part, a: Value, b: Value) {
-  require laws.reports_all(part)
-  claim if ask(part, :diff(a, b)) is :diffed(some(patch)) { is_reported(part, :change(patch)) }
-
-  prove laws.reports(part, a, b)
-}
-
 // The diff of two lists of one size only changes items, and each change is a part's diff.
 proof fn change_is_reported(part: Part, edits: [Edit], a: [Value], b: [Value], at: Int) {
   require laws.reports_all(part), a.size == b.size, is_diff(part, moves(edits), a, b, 0)
   require 0 <= at < edits.size, edits[at] is not :keep(_)
   claim edits[at] is :change(_) and is_reported(part, edits[at])
-
-  moves_have_edit(edits, at)
-  if moves(edits).find(move_of(edits[at])) is some(i) { part_reports(part, a[i], b[i]) }
 }
 
 internal proof fn list_reports(part: Part, kind: Kind, a: List<Value>, b: List<Value>) {
@@ -190,7 +172,6 @@ internal proof fn by_key_reports(entry: Entry, order: Order, a: Table, b: Table)
     spec key = pairs[0].0
     diffs_each_key(entry, a, b, key)
     prove laws.reports(entry, a.get(key), b.get(key))
-    prove ask(entry, :report(pairs[0].1)) is not :differences([])
     reports_first_key(
       entry,
       order,

@@ -131,10 +131,6 @@ proof fn by_key_is_fair(
     map_applies(entry, order, a, slots)
     map_applies(entry, order, b, slots)
     if apply_entries(a, slots, order, hide, entry) returns end {
-      if apply_entries(b, slots, order, hide, entry) returns other {
-        tables_are_fair(entry, kind, slots, a, b, end, other)
-      }
-
       if apply_entries(b, slots, order, hide, entry) fails _ {
         tables_are_fair(entry, kind, slots, a, b, end, none)
       }

@@ -283,20 +283,15 @@ proof fn apply_new_keys(entry: Entry, order: Order, table: Table, patch: Slots, 
       now.get(key) is none
     }
 
-  prove passes == table.size
   apply_old_keys(entry, order, table, patch, passes, key)
   if n == 0 { return }
   apply_new_keys(entry, order, table, patch, n - 1, key)
   apply_leaves_other_keys(entry, order, table, patch, n - 1, key)
   sorts_every_entry(unused, order, key)
-  prove unused.get(pairs[n - 1].0) == some(pairs[n - 1].1)
   if pairs[n - 1].0 == key {
     sorts_each_key_once(unused, order, n - 1)
     apply_adds_key(entry, order, table, patch, n - 1)
   }
-
-  prove pairs[..n].any(pair => pair.0 == key)
-    == (pairs[..n - 1].any(pair => pair.0 == key) or pairs[n - 1].0 == key)
 }
 
 proof fn applies_each_key(entry: Entry, order: Order, table: Table, patch: Slots, key: Int) {
@@ -370,8 +365,6 @@ proof fn apply_refuses_a_key(entry: Entry, order: Order, table: Table, patch: Sl
       spec pair = in_key_order(unused, order)[added]
       apply_old_keys(entry, order, table, patch, passes, pair.0)
       sorts_every_entry(unused, order, pair.0)
-      prove unused.get(pair.0) == some(pair.1)
-      prove is_refused(entry, table.get(pair.0), patch.get(pair.0))
     } else {
       apply_refuses_an_old_key(entry, order, table, patch)
     }

@@ -41,8 +41,6 @@ proof fn part_reaches(part: Part, kind: Kind, a: Value, b: Value) {
   claim matches(part, a, b) == (kind(a) == kind(b))
   claim if ask(part, :diff(a, b)) is :diffed(some(patch)) { turns(part, kind, patch, a, b) }
 
-  use_laws(part, kind, none, none, a, b)
-  use_answers(part, none, none, a, b)
   use_answers(part, diff(part, a, b), none, a, b)
 }
 
@@ -53,7 +51,6 @@ proof fn part_is_fair(part: Part, kind: Kind, patch: Patch, a: Value, b: Value) 
   }
 
   use_laws(part, kind, patch, none, a, b)
-  use_answers(part, patch, none, a, a)
   use_answers(part, patch, none, b, b)
 }
 
@@ -62,7 +59,6 @@ proof fn part_undoes(part: Part, kind: Kind, patch: Patch, a: Value, b: Value) {
   claim turns(part, kind, patch, a, b) == turns(part, kind, inverted(part, patch), b, a)
 
   use_laws(part, kind, patch, none, a, b)
-  use_answers(part, patch, none, a, a)
   use_answers(part, inverted(part, patch), none, b, b)
 }
 
@@ -75,7 +71,6 @@ proof fn part_composes(part: Part, kind: Kind, first: Patch, second: Patch, a: V
   )
 
   use_laws(part, kind, first, second, a, a)
-  use_answers(part, first, second, a, a)
   use_answers(part, joined(part, first, second), none, a, a)
   if changed(part, a, first) is some(middle) { use_answers(part, second, none, middle, middle) }
 }

@@ -79,11 +79,6 @@ spec fn lists_alike(kind: Kind, one: [Value]?, other: [Value]?) -> Bool {
   if one is some(a) { other is some(b) and same_items(kind, a, b) } else { other is none }
 }
 
-proof fn alike_from_the_front(kind: Kind, a: [Value], b: [Value]) {
-  require a.size > 0, b.size > 0
-  claim same_items(kind, a, b) == (kind(a[0]) == kind(b[0]) and same_items(kind, a[1..], b[1..]))
-}
-
 proof fn run_is_fair(part: Part, kind: Kind, script: [Move], a: [Value], b: [Value]) {
   require is_sound(part, kind), same_items(kind, a, b)
   claim lists_alike(kind, run(part, script, a), run(part, script, b))
@@ -125,9 +120,6 @@ proof fn leads_by_moves(part: Part, kind: Kind, script: [Move], a: [Value], b: [
   }
 
   if script[0] is :remove(item) and a.size > 0 { part_reaches(part, kind, item, a[0]) }
-  if run(part, script, a) is some(end) and end.size > 0 and b.size > 0 {
-    alike_from_the_front(kind, end, b)
-  }
 }
 
 proof fn undo_undoes(part: Part, kind: Kind, script: [Move], a: [Value], b: [Value]) {
@@ -137,7 +129,6 @@ proof fn undo_undoes(part: Part, kind: Kind, script: [Move], a: [Value], b: [Val
   if script.size == 0 { return }
   leads_by_moves(part, kind, script, a, b)
   leads_by_moves(part, kind, undo(part, script), b, a)
-  prove undo(part, script)[1..] == undo(part, script[1..])
   if b.size > 0 { undo_undoes(part, kind, script[1..], a, b[1..]) }
   if a.size > 0 { undo_undoes(part, kind, script[1..], a[1..], b) }
   if a.size > 0 and b.size > 0 {
