@@ -65,3 +65,23 @@ test "optionals keep the laws, even one inside another" {
   check_laws(twice, nested)
   expect report(twice, diff(twice, none, some(none))) == "+ none"
 }
+
+type Trail = List<Point?>
+type TrailPatch = delta.Items<Point?, MarkPatch>
+
+fn trail(take job: Job<Trail, TrailPatch>) -> Answer<Trail, TrailPatch> { delta.list(job, mark) }
+
+type Pins = Map<Text, Point?>
+type PinsPatch = delta.Entries<Text, Point?, MarkPatch>
+
+fn pins(take job: Job<Pins, PinsPatch>) -> Answer<Pins, PinsPatch> { delta.text_map(job, mark) }
+
+test "an item or a key that's set to none isn't reported as removed" {
+  expect report(trail, diff(trail, [some((1, 2))], [none])) == `~ [0]: {x: 1, y: 2} -> none`
+  expect report(trail, diff(trail, [some((1, 2))], [])) == `- [0]: {x: 1, y: 2}`
+
+  pinned: Pins = Map.of_pairs([("a", some((1, 2)))])
+  clearing = diff(pins, pinned, Map.of_pairs([("a", none)]))
+  expect report(pins, clearing) == `~ ["a"]: {x: 1, y: 2} -> none`
+  expect report(pins, diff(pins, pinned, Map())) == `- ["a"]: {x: 1, y: 2}`
+}
