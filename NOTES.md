@@ -28,6 +28,8 @@ They take it that my own functions compare and rebuild faithfully.
 - A Map's order isn't part of its value. A patch keeps the order of the entries that stay, and adds
   new ones last, in key order. So undoing a removal puts that key last.
 - A report gives a removed list item's old position, and any other item's new one.
+- `+` and `-` at an index or a key mean that the item or the key comes or goes. One that stays, and is
+  set to none, is reported as `~ [0]: 1 -> none`. An optional field that's set to none is a `-`.
 - A list's patch knows nothing of the items that it keeps. So it applies to any list of that size
   with the expected items at the positions it touches, and a composed one may report an item as
   removed and added again even though the items in between are equal to it.

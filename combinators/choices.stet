@@ -22,11 +22,13 @@ pub fn optional<T, P>(
     },
     on_apply: (value, change) => {
       present = take value else fail Difference { before: "a value", after: none }
-      some(apply_change(differ, present, change))
+      some(apply_change(differ, present, change) catch e { fail e.held() })
     },
     on_invert: change => invert_change(differ, change),
-    on_compose: (earlier, later) => compose_change(differ, earlier, later),
-    on_report: change => report_change(differ, change),
+    on_compose: (earlier, later) => {
+      compose_change(differ, earlier, later) catch e { fail e.held() }
+    },
+    on_report: change => all_held(report_change(differ, change)),
     on_render: value => render(differ, try take value),
   )
 }

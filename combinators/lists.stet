@@ -143,7 +143,7 @@ fn apply_items<T, P>(differ: Differ<T, P>, take items: List<T>, take edits: Item
       :remove(item) => expect_item(differ, item, next_item(edit unread))
       :change(change) => patched.push(apply_change(differ, next_item(edit unread), change))
     } catch e {
-      fail e.under(:index(index))
+      fail e.held().under(:index(index))
     }
 
     index += covered
@@ -217,7 +217,7 @@ fn compose_items<T, P>(
         else => both.push(:remove(expected))
       }
     } catch e {
-      fail e.under(:index(index))
+      fail e.held().under(:index(index))
     }
 
     index += covered
@@ -293,7 +293,7 @@ fn report_items<T, P>(differ: Differ<T, P>, take edits: Items<T, P>) -> List<Dif
       :keep(_) => []
       :insert(item) => [Difference { before: none, after: show(differ, item) }]
       :remove(item) => [Difference { before: show(differ, item), after: none }]
-      :change(change) => report_change(differ, change)
+      :change(change) => all_held(report_change(differ, change))
     }))
   }
 

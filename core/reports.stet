@@ -29,6 +29,19 @@ fn all_under(step: Step, take differences: List<Difference>) -> List<Difference>
   placed
 }
 
+// For a difference in what an item, a key or an optional holds. If that's an optional itself, its
+// none is written out, since a missing side would mean that the place isn't there.
+fn Difference.held(take self) -> Difference {
+  if not @steps_outward.is_empty() { return self }
+  Difference { before: take @before else "none", after: take @after else "none" }
+}
+
+fn all_held(take differences: List<Difference>) -> List<Difference> {
+  var held = List<Difference>()
+  for difference in take differences { held.push(difference.held()) }
+  held
+}
+
 // For a conflict that was found by applying an inverse, whose sides are the other way round.
 fn Difference.swapped(take self) -> Difference {
   Difference { steps_outward: @steps_outward, before: @after, after: @before }
