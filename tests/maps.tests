@@ -84,3 +84,13 @@ test "maps keep the laws" {
     [none, some(true), some(false)].map(held => Map.of_pairs([(1, held)])) + [Seats()],
   )
 }
+
+type Notes = Map<Text, Text>
+type NotesPatch = Entries<Text, Text, Leaf<Text>>
+
+fn notes(take job: Job<Notes, NotesPatch>) -> Answer<Notes, NotesPatch> { text_map(job, plain) }
+
+test "a line break in a value can't add a line to the report" {
+  patch = diff(notes, Map(), Map.of_pairs([("motd", "hi\n- [\"admin\"]: bo")]))
+  expect report(notes, patch) == `+ ["motd"]: hi\n- ["admin"]: bo`
+}
