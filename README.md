@@ -59,6 +59,9 @@ you can compare, match on, or save in a record that `is Json`, with [one limit](
 | `changes(differ, patch)` | The same as a list of `Change { path, before, after }`, for a layout of your own |
 | `show(differ, value)` | A value as a report would write it |
 
+Whatever your formats write, `report`, `show` and a printed `Change` or `Conflict` escape line breaks,
+other control characters and direction marks. The fields of a `Change` or a `Conflict` aren't escaped.
+
 A patch carries what it replaces or removes, and expects to find that. It expects nothing of the
 fields and keys that it leaves alone. A list's patch also expects the list's size.
 

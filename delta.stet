@@ -55,4 +55,6 @@ pub fn report<T, P>(differ: Differ<T, P>, take patch: P?) -> Text {
 }
 
 // Writes a value as a report would.
-pub fn show<T, P>(differ: Differ<T, P>, take value: T) -> Text { render(differ, value).as_text() }
+pub fn show<T, P>(differ: Differ<T, P>, take value: T) -> Text {
+  one_line(render(differ, value).as_text())
+}

@@ -61,5 +61,5 @@ fn float_text(value: F64) -> Text {
   if value.bits() == (-0.0).bits() { "-0" } else { "{value}" }
 }
 
-// Quotes and escapes text as JSON does, so that a line break in it can't pass for a report's own.
+// Quotes and escapes text as JSON does, so that a report shows where it starts and ends.
 pub fn quoted(value: Str) -> Text { json.quote(value) }

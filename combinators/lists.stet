@@ -28,7 +28,7 @@ pub fn list<T: Copy, P>(
     on_report: edits => report_items(differ, simplify_items(differ, edits)),
     on_render: items => {
       var written = List<Text>()
-      for item in take items { written.push(show(differ, item)) }
+      for item in take items { written.push(render(differ, item).as_text()) }
       :written("[{written.join(", ")}]")
     },
   )
@@ -291,8 +291,8 @@ fn report_items<T, P>(differ: Differ<T, P>, take edits: Items<T, P>) -> List<Dif
     new_index += step.size_after()
     differences.append(all_under(place, match take step {
       :keep(_) => []
-      :insert(item) => [Difference { before: none, after: show(differ, item) }]
-      :remove(item) => [Difference { before: show(differ, item), after: none }]
+      :insert(item) => [Difference { before: none, after: render(differ, item).as_text() }]
+      :remove(item) => [Difference { before: render(differ, item).as_text(), after: none }]
       :change(change) => all_held(report_change(differ, change))
     }))
   }

@@ -47,7 +47,7 @@ internal fn by_key<K: Key + Copy, V, C>(
     on_render: entries => {
       var written = List<Text>()
       for (key, value) in take in_key_order(entries, comes_before) {
-        written.push("{format_key(key)}: {show(entry, some(value))}")
+        written.push("{format_key(key)}: {render(entry, some(value)).as_text()}")
       }
 
       :written("\{{written.join(", ")}}")

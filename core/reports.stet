@@ -7,6 +7,7 @@ part of delta
 pub type Step = field(Text) | case(Text) | key(Text) | index(Int)
 
 // One line of a report. `before` is none for something added, and `after` for something removed.
+// The fields are just as their formats wrote them, and are only escaped when the Change is printed.
 pub data Change { path: List<Step>, before: Text?, after: Text? }
 
 // Why a patch was refused. `expected` or `found` is none where that is the absence of a value.
@@ -58,18 +59,35 @@ fn Difference.as_conflict(self) -> Conflict {
 Change is Shown {
   fn text(self) -> Text {
     place = label(@path)
-    match (@before, @after) {
+    one_line(match (@before, @after) {
       (none, some(after)) => "+ {place}{after}"
       (some(before), none) => "- {place}{before}"
       else => "~ {place}{or_nothing(@before)} -> {or_nothing(@after)}"
-    }
+    })
   }
 }
 
 Conflict is Shown {
   fn text(self) -> Text {
-    "{label(@path)}expected {or_nothing(@expected)}, but found {or_nothing(@found)}"
+    one_line("{label(@path)}expected {or_nothing(@expected)}, but found {or_nothing(@found)}")
   }
+}
+
+// Escapes what could start another line, or redraw one in a terminal. Otherwise a value could put a
+// change in a report that the patch doesn't make, or hide one that it does.
+fn one_line(written: Str) -> Text {
+  var line = ""
+  for c in written.chars {
+    if c == '\n' {
+      line.add(`\n`)
+    } else if c.is_unsafe_to_print() {
+      line.add("\\u{Int(c).hex(4)}")
+    } else {
+      line.push_char(c)
+    }
+  }
+
+  line
 }
 
 // Writes a path as it would be in code, such as `servers["web"].port`.
