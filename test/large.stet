@@ -2,6 +2,7 @@
 
 import delta { Answer, Differ, Entries, Items, Job, Leaf, Optional, Record2 }
 import delta { apply, changes, compose, diff, invert, plain }
+import tasks
 
 const width = 1_000_000
 const depth = 2_000
@@ -40,9 +41,9 @@ fn link(take job: Job<Link, LinkPatch>) -> Answer<Link, LinkPatch> {
   )
 }
 
-fn chain(value: Int) -> Link {
+fn chain(value: Int, size: Int = depth) -> Link {
   var head = Link { value, next: none }
-  for _ in 1..depth { head = Link { value, next: head } }
+  for _ in 1..size { head = Link { value, next: head } }
   head
 }
 
@@ -70,6 +71,12 @@ fn check<T: Copy + Equal, P: Copy>(
 
 fn counts_from(first: Int) -> Counts { Map.of_pairs(List.filled_by(width, at => (first + at, at))) }
 
+fn refuse_a_long_chain() {
+  cut = diff(link, chain(1, 8_000), chain(1, 1))
+  _ = apply(link, chain(2, 8_000), cut) catch _ { return }
+  fail Wrong { name: "refusal" }
+}
+
 fn main() {
   check("map", counts, counts_from(0), counts_from(10), counts_from(20), changed: width + 10)
 
@@ -79,4 +86,5 @@ fn main() {
   check("list", lines, text, longer, text.reversed(), changed: 1)
 
   check("chain", link, chain(1), chain(2), chain(3), changed: depth)
+  tasks.isolated(limits: tasks.Limits { memory: 256 << 20 }, refuse_a_long_chain)
 }
