@@ -1,0 +1,132 @@
+// No operation's cost is the square of a value's depth, whichever combinator it recurses through.
+// Each gets over ten times the time that it needs, and far less than it would if each level went
+// over all those below it.
+
+import delta { Answer, Entries, Items, Job, Leaf, OneOf3, Optional, Record2, Variant3 }
+import delta { apply, compose, diff, invert, report }
+import tasks
+
+data Level { label: Text, below: Below = :next(none) }
+type Below = row(List<Level>) | table(Map<Text, Level>) | next(Level?)
+
+type LevelPatch = distinct Box<Record2<Leaf<Text>, Variant3<Below, Row, Table, Next>>>
+type Row = Items<Level, LevelPatch>
+type Table = Entries<Text, Level, LevelPatch>
+type Next = Optional<Level, LevelPatch>
+
+fn level(take job: Job<Level, LevelPatch>) -> Answer<Level, LevelPatch> {
+  // allow(may-not-terminate): each call is about a smaller part of a value or a patch.
+  delta.recursive(
+    job,
+    patch => patch.value,
+    LevelPatch,
+    fields => delta.record2(
+      fields,
+      value => (value.label, value.below),
+      (label, below) => Level { label, below },
+      "label",
+      delta.text,
+      "below",
+      cases => delta.variant3(
+        cases,
+        value => match take value {
+          :row(items) => :first(items)
+          :table(entries) => :second(entries)
+          :next(next) => :third(next)
+        },
+        (take held: OneOf3<List<Level>, Map<Text, Level>, Level?>) => match take held {
+          :first(items) => :row(items)
+          :second(entries) => :table(entries)
+          :third(next) => :next(next)
+        },
+        "row",
+        items => delta.list(items, level),
+        "table",
+        entries => delta.text_map(entries, level),
+        "next",
+        next => delta.optional(next, level),
+      ),
+    ),
+  )
+}
+
+type Route = row | table | next
+
+const depth = 4_000
+const label_size = 2_000
+
+// Every level has the same label, apart from the deepest.
+fn tower(route: Route, letter: Str, deepest: Str) -> Level {
+  var top = Level { label: deepest }
+  for _ in 1..depth {
+    top = Level { label: letter.repeat(label_size), below: holding(route, top) }
+  }
+
+  top
+}
+
+fn holding(route: Route, take inner: Level) -> Below {
+  match route {
+    :row => :row([inner])
+    :table => {
+      var entries = Map<Text, Level>()
+      entries["key"] = inner
+      :table(entries)
+    }
+    :next => :next(inner)
+  }
+}
+
+type Operation = undo | report_deepest | report_removal | refuse | refuse_to_compose
+
+fn is_done_right(operation: Operation, route: Route) -> Bool {
+  before = tower(route, "a", "old")
+  stump = Level { label: "" }
+  match operation {
+    :undo => {
+      patch = diff(level, before, tower(route, "b", "new"))
+      restored = apply(level, before, compose(level, patch, invert(level, patch)))
+      diff(level, before, restored) is none
+    }
+    :report_deepest => {
+      report(level, diff(level, before, tower(route, "a", "new"))).ends_with(`"old" -> "new"`)
+    }
+    :report_removal => report(level, diff(level, before, stump)).contains(`"old"`)
+    :refuse => {
+      removal = diff(level, before, Level { label: before.label })
+      _ = apply(level, tower(route, "b", "new"), removal) catch _ { return true }
+      false
+    }
+    :refuse_to_compose => {
+      removal = diff(level, before, Level { label: before.label })
+      addition = diff(level, stump, tower(route, "b", "new"))
+      _ = compose(level, addition, removal) catch _ { return true }
+      false
+    }
+  }
+}
+
+fn passes(name: Str, work: concurrent fn() -> Bool fails delta.Conflict) -> Bool {
+  started = Clock.monotonic()
+  limits = tasks.Limits { cpu: :total(2s), memory: 256 << 20 }
+  is_right = tasks.isolated(limits: limits, work) catch e {
+    Console.print("{name}: {e}")
+    return false
+  }
+
+  Console.print(
+    "{name}: {if is_right { "right" } else { "wrong" }} in {Clock.monotonic() - started}"
+  )
+  is_right
+}
+
+fn main() -> u8 {
+  var code: u8 = 0
+  for operation in Operation.all {
+    for route in Route.all {
+      if not passes("{operation} by {route}", () => is_done_right(operation, route)) { code = 1 }
+    }
+  }
+
+  code
+}
