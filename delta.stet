@@ -9,7 +9,7 @@ pub module
 
 import json
 
-part core/jobs, core/reports
+part core/jobs, core/findings, core/reports
 part combinators/leaves, combinators/records, combinators/wide_records, combinators/conversions
 part combinators/choices, combinators/variants, combinators/wide_variants
 part combinators/maps, combinators/lists
@@ -46,7 +46,7 @@ pub fn compose<T, P>(differ: Differ<T, P>, take earlier: P?, take later: P?) -> 
 
 // Lists what a patch changes, for a caller that lays out its own report.
 pub fn changes<T, P>(differ: Differ<T, P>, take patch: P?) -> List<Change> {
-  report_part(differ, patch).map(difference => difference.as_change())
+  as_changes(report_part(differ, patch))
 }
 
 // Describes a patch, with a line for each change. It's empty if nothing changes.

@@ -42,7 +42,7 @@ fn choice<T, P>(
   on_apply: pure fn(take T, take P) -> T fails Difference,
   on_invert: pure fn(take P) -> P,
   on_compose: pure fn(take P, take P) -> P fails Difference,
-  on_report: pure fn(take P) -> List<Difference>,
+  on_report: pure fn(take P) -> List<Finding>,
   on_render: pure fn(take T) -> Rendering?,
   on_expected_case: pure fn(take P) -> Text = unknown_case,
 ) -> Answer<T, Choice<T, P>> {
@@ -51,8 +51,8 @@ fn choice<T, P>(
     on_diff,
     on_apply: (value, patch) => match take patch {
       :replaced(before, after) => {
-        if take compare(before, value, on_diff, on_report, on_render) is some(differences) {
-          fail first_difference(differences)
+        if take compare(before, value, on_diff, on_report, on_render) is some(findings) {
+          fail first_difference(findings)
         }
 
         after
@@ -72,8 +72,8 @@ fn choice<T, P>(
         :replaced(start, end)
       }
       (:replaced(start, middle), :replaced(expected, end)) => {
-        if take compare(expected, middle, on_diff, on_report, on_render) is some(differences) {
-          fail first_difference(differences)
+        if take compare(expected, middle, on_diff, on_report, on_render) is some(findings) {
+          fail first_difference(findings)
         }
 
         :replaced(start, end)
@@ -97,17 +97,11 @@ fn compare<T, P>(
   take before: T,
   take after: T,
   on_diff: pure fn(take T, take T) -> Choice<T, P>?,
-  on_report: pure fn(take P) -> List<Difference>,
+  on_report: pure fn(take P) -> List<Finding>,
   on_render: pure fn(take T) -> Rendering?,
-) -> List<Difference>? {
+) -> List<Finding>? {
   match take try on_diff(before, after) {
     :changed(change) => on_report(change)
-    :replaced(a, b) => [
-      Difference { before: on_render(a)?.as_text(), after: on_render(b)?.as_text() },
-    ]
+    :replaced(a, b) => [:here(on_render(a)?.as_text(), on_render(b)?.as_text())]
   }
-}
-
-fn first_difference(take differences: List<Difference>) -> Difference {
-  differences.first() else panic("a differ's functions disagree about whether two values differ")
 }

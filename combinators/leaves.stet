@@ -33,7 +33,7 @@ pub fn leaf<T>(
     },
     on_report: patch => {
       if equal(patch.before, patch.after) { return [] }
-      [Difference { before: format(patch.before), after: format(patch.after) }]
+      [:here(format(patch.before), format(patch.after))]
     },
     on_render: value => :written(format(value)),
     on_expected_case: patch => format(patch.before),

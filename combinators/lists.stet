@@ -283,19 +283,19 @@ fn simplify_items<T: Copy, P>(differ: Differ<T, P>, take edits: Items<T, P>) -> 
   simple
 }
 
-fn report_items<T, P>(differ: Differ<T, P>, take edits: Items<T, P>) -> List<Difference> {
-  var differences = List<Difference>(), old_index = 0, new_index = 0
+fn report_items<T, P>(differ: Differ<T, P>, take edits: Items<T, P>) -> List<Finding> {
+  var findings = List<Finding>(), old_index = 0, new_index = 0
   for step in take edits {
     place = Step.index(if step is :remove(_) { old_index } else { new_index })
     old_index += step.size_before()
     new_index += step.size_after()
-    differences.append(all_under(place, match take step {
+    findings.append(all_under(place, match take step {
       :keep(_) => []
-      :insert(item) => [Difference { before: none, after: render(differ, item).as_text() }]
-      :remove(item) => [Difference { before: render(differ, item).as_text(), after: none }]
+      :insert(item) => [:here(none, render(differ, item).as_text())]
+      :remove(item) => [:here(render(differ, item).as_text(), none)]
       :change(change) => all_held(report_change(differ, change))
     }))
   }
 
-  differences
+  findings
 }

@@ -132,14 +132,14 @@ fn report_entries<K: Key + Copy, V, C>(
   comes_before: pure fn(K, K) -> Bool,
   format_key: pure fn(K) -> Text,
   entry: Differ<V?, C>,
-) -> List<Difference> {
-  var differences = List<Difference>()
+) -> List<Finding> {
+  var findings = List<Finding>()
   for (key, change) in take in_key_order(patch, comes_before) {
     inside = report_change(entry, change)
-    differences.append(all_under(:key(format_key(key)), inside))
+    findings.append(all_under(:key(format_key(key)), inside))
   }
 
-  differences
+  findings
 }
 
 fn in_key_order<K: Key, V>(

@@ -24,7 +24,7 @@ type Reply<T, P> =
   | diffed(P?)
   | value(T)
   | patch(P)
-  | differences(List<Difference>)
+  | findings(List<Finding>)
   | rendering(Rendering)
   | case(Text)
   | refused(Difference)
@@ -37,7 +37,7 @@ fn answer<T, P>(
   on_apply: pure fn(take T, take P) -> T fails Difference,
   on_invert: pure fn(take P) -> P,
   on_compose: pure fn(take P, take P) -> P fails Difference,
-  on_report: pure fn(take P) -> List<Difference>,
+  on_report: pure fn(take P) -> List<Finding>,
   on_render: pure fn(take T) -> Rendering,
   on_expected_case: pure fn(take P) -> Text = unknown_case,
 ) -> Answer<T, P> {
@@ -46,7 +46,7 @@ fn answer<T, P>(
     :apply(value, patch) => :value(on_apply(value, patch))
     :invert(patch) => :patch(on_invert(patch))
     :compose(earlier, later) => :patch(on_compose(earlier, later))
-    :report(patch) => :differences(on_report(patch))
+    :report(patch) => :findings(on_report(patch))
     :render(value) => :rendering(on_render(value))
     :expected_case(patch) => :case(on_expected_case(patch))
   } catch difference {
@@ -103,12 +103,12 @@ fn compose_part<T, P>(differ: Differ<T, P>, take earlier: P?, take later: P?) ->
   compose_change(differ, first, second)
 }
 
-fn report_change<T, P>(differ: Differ<T, P>, take change: P) -> List<Difference> {
-  :differences(differences) = take ask(differ, :report(change)) else wrong_answer()
-  differences
+fn report_change<T, P>(differ: Differ<T, P>, take change: P) -> List<Finding> {
+  :findings(findings) = take ask(differ, :report(change)) else wrong_answer()
+  findings
 }
 
-fn report_part<T, P>(differ: Differ<T, P>, take patch: P?) -> List<Difference> {
+fn report_part<T, P>(differ: Differ<T, P>, take patch: P?) -> List<Finding> {
   change = take patch else return []
   report_change(differ, change)
 }

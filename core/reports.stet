@@ -6,6 +6,9 @@ part of delta
 // index is the item's position after the patch, or before it if the item is removed.
 pub type Step = field(Text) | case(Text) | key(Text) | index(Int)
 
+// A path leaves out a part with no name, since its own parts count as those of the value around it.
+fn Step.is_nameless(self) -> Bool { self is :field("") | :case("") }
+
 // One line of a report. `before` is none for something added, and `after` for something removed.
 // The fields are just as their formats wrote them, and are only escaped when the Change is printed.
 pub data Change { path: List<Step>, before: Text?, after: Text? }
@@ -13,21 +16,14 @@ pub data Change { path: List<Step>, before: Text?, after: Text? }
 // Why a patch was refused. `expected` or `found` is none where that is the absence of a value.
 pub data Conflict { path: List<Step>, expected: Text?, found: Text? }
 
-// A change or a conflict that's on its way out of the differs, each of which adds its step. In a
-// conflict, `before` is what was expected and `after` is what was found.
+// A conflict that's on its way out of the differs, each of which adds its step. `before` is what
+// was expected, and `after` is what was found.
 type Difference { steps_outward: List<Step> = [], before: Text?, after: Text? }
 
-// A part with no name has no step, since its own parts count as those of the value around it.
 fn Difference.under(take self, step: Step) -> Difference {
   var difference = take self
-  if step is not :field("") | :case("") { difference.steps_outward.push(step) }
+  if not step.is_nameless() { difference.steps_outward.push(step) }
   difference
-}
-
-fn all_under(step: Step, take differences: List<Difference>) -> List<Difference> {
-  var placed = List<Difference>()
-  for difference in take differences { placed.push(difference.under(step)) }
-  placed
 }
 
 // For a difference in what an item, a key or an optional holds. If that's an optional itself, its
@@ -37,19 +33,9 @@ fn Difference.held(take self) -> Difference {
   Difference { before: take @before else "none", after: take @after else "none" }
 }
 
-fn all_held(take differences: List<Difference>) -> List<Difference> {
-  var held = List<Difference>()
-  for difference in take differences { held.push(difference.held()) }
-  held
-}
-
 // For a conflict that was found by applying an inverse, whose sides are the other way round.
 fn Difference.swapped(take self) -> Difference {
   Difference { steps_outward: @steps_outward, before: @after, after: @before }
-}
-
-fn Difference.as_change(self) -> Change {
-  Change { path: @steps_outward.reversed(), before: @before, after: @after }
 }
 
 fn Difference.as_conflict(self) -> Conflict {

@@ -6,14 +6,14 @@ spec fn is_reported(part: Part, step: Edit) -> Bool {
   match step {
     :keep(_) => false
     :insert(_) | :remove(_) => true
-    :change(patch) => ask(part, :report(patch)) is not :differences([])
+    :change(patch) => ask(part, :report(patch)) is not :findings([])
   }
 }
 
 proof fn report_so_far(part: Part, edits: List<Edit>, n: Int) {
   require 0 <= n <= edits.size, report_items<Value, Patch>.given(part, edits).reaches(n)
   claim (every i in 0..n { not is_reported(part, edits[i]) })
-    or report_items<Value, Patch>.given(part, edits).after(n).differences.size > 0
+    or report_items<Value, Patch>.given(part, edits).after(n).findings.size > 0
 
   if n > 0 { report_so_far(part, edits, n - 1) }
 }
@@ -153,8 +153,8 @@ proof fn reports_first_key(entry: Entry, order: Order, patch: Slots, n: Int) {
   require 0 < n, report_entries<Int, Value, Slot>.given(patch, order, hide, entry).reaches(n)
 
   spec pairs = in_key_order(patch, order)
-  claim if pairs.size > 0 and ask(entry, :report(pairs[0].1)) is not :differences([]) {
-    report_entries<Int, Value, Slot>.given(patch, order, hide, entry).after(n).differences.size > 0
+  claim if pairs.size > 0 and ask(entry, :report(pairs[0].1)) is not :findings([]) {
+    report_entries<Int, Value, Slot>.given(patch, order, hide, entry).after(n).findings.size > 0
   }
 
   if n > 1 { reports_first_key(entry, order, patch, n - 1) }

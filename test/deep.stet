@@ -26,7 +26,7 @@ fn level(take job: Job<Level, LevelPatch>) -> Answer<Level, LevelPatch> {
       (label, below) => Level { label, below },
       "label",
       delta.text,
-      "below",
+      long_name,
       cases => delta.variant3(
         cases,
         value => match take value {
@@ -52,8 +52,10 @@ fn level(take job: Job<Level, LevelPatch>) -> Answer<Level, LevelPatch> {
 
 type Route = row | table | next
 
-const depth = 4_000
-const label_size = 2_000
+// A script isn't optimized, so its stack holds few levels. Long labels and names make up for that.
+const depth = 1_500
+const label_size = 20_000
+const long_name: Text = "below".repeat(400)
 
 // Every level has the same label, apart from the deepest.
 fn tower(route: Route, letter: Str, deepest: Str) -> Level {
@@ -108,7 +110,7 @@ fn is_done_right(operation: Operation, route: Route) -> Bool {
 
 fn passes(name: Str, work: concurrent fn() -> Bool fails delta.Conflict) -> Bool {
   started = Clock.monotonic()
-  limits = tasks.Limits { cpu: :total(2s), memory: 256 << 20 }
+  limits = tasks.Limits { cpu: :total(2s), memory: 512 << 20 }
   is_right = tasks.isolated(limits: limits, work) catch e {
     Console.print("{name}: {e}")
     return false

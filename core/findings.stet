@@ -1,0 +1,70 @@
+// What a patch changes, on its way out of the differs.
+//
+// It's a tree, in which the changes under a step share it. Paths are only spelled out at the end,
+// since in a deep value they add up to the square of its size, and a conflict needs just one.
+
+part of delta
+
+type Finding = here(before: Text?, after: Text?) | under(Step, first: Finding, rest: List<Finding>)
+
+fn all_under(take step: Step, take findings: List<Finding>) -> List<Finding> {
+  if findings.is_empty() or step.is_nameless() { return findings }
+  var rest = take findings
+  first = rest.remove(0)
+  [:under(step, first, rest)]
+}
+
+// Does for a report what `Difference.held` does for a conflict.
+fn all_held(take findings: List<Finding>) -> List<Finding> {
+  var held = List<Finding>()
+  for finding in take findings {
+    held.push(match take finding {
+      :here(before, after) => :here(take before else "none", take after else "none")
+      deeper => deeper
+    })
+  }
+
+  held
+}
+
+fn as_changes(take findings: List<Finding>) -> List<Change> {
+  // Each finding waits with the size of its path, and the next one is last.
+  var waiting = List<(Size, Finding)>(), path = List<Step>(), listed = List<Change>()
+  wait_in_order(edit waiting, 0, findings)
+  while take waiting.pop() is some((depth, finding)) {
+    path.truncate(depth)
+    match take finding {
+      :here(before, after) => listed.push(Change { path, before, after })
+      :under(step, first, rest) => {
+        path.push(step)
+        wait_in_order(edit waiting, path.size, rest)
+        waiting.push((path.size, first))
+      }
+    }
+  }
+
+  listed
+}
+
+fn wait_in_order(edit waiting: List<(Size, Finding)>, depth: Size, take findings: List<Finding>) {
+  var left = take findings
+  while take left.pop() is some(finding) { waiting.push((depth, finding)) }
+}
+
+fn first_difference(take findings: List<Finding>) -> Difference {
+  if findings.is_empty() {
+    panic("a differ's functions disagree about whether two values differ")
+  }
+
+  var all = take findings, steps = List<Step>()
+  var finding = all.swap_remove(0)
+  loop {
+    match take finding {
+      :here(before, after) => return Difference { steps_outward: steps.reversed(), before, after }
+      :under(step, first, _) => {
+        steps.push(step)
+        finding = first
+      }
+    }
+  }
+}
