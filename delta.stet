@@ -9,7 +9,7 @@ pub module
 
 import json
 
-part core/jobs, core/findings, core/reports
+part core/jobs, core/findings, core/renderings, core/reports
 part combinators/leaves, combinators/records, combinators/wide_records, combinators/conversions
 part combinators/choices, combinators/variants, combinators/wide_variants
 part combinators/maps, combinators/lists

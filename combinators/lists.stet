@@ -27,9 +27,9 @@ pub fn list<T: Copy, P>(
     on_compose: (earlier, later) => compose_items(differ, earlier, later),
     on_report: edits => report_items(differ, simplify_items(differ, edits)),
     on_render: items => {
-      var written = List<Text>()
-      for item in take items { written.push(render(differ, item).as_text()) }
-      :written("[{written.join(", ")}]")
+      var written = List<Rendering>()
+      for item in take items { written.push(render(differ, item)) }
+      enclosed("[", written, "]")
     },
   )
 }

@@ -45,12 +45,12 @@ internal fn by_key<K: Key + Copy, V, C>(
     on_compose: (earlier, later) => { compose_entries(earlier, later, format_key, entry) },
     on_report: patch => report_entries(patch, comes_before, format_key, entry),
     on_render: entries => {
-      var written = List<Text>()
+      var written = List<Rendering>()
       for (key, value) in take in_key_order(entries, comes_before) {
-        written.push("{format_key(key)}: {render(entry, some(value)).as_text()}")
+        written.push(render(entry, some(value)).with_prefix("{format_key(key)}: "))
       }
 
-      :written("\{{written.join(", ")}}")
+      enclosed("\{", written, "}")
     },
   )
 }

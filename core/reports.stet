@@ -95,33 +95,3 @@ fn label(path: [Step]) -> Text {
 }
 
 fn or_nothing(shown: Text?) -> Text { shown else "nothing" }
-
-// A whole value, as it's written in a report. A record's fields are kept apart until the end, so
-// that the record around a nameless one can list them as its own.
-type Rendering = written(Text) | fields(List<Text>)
-
-fn Rendering.as_text(take self) -> Text {
-  match take self {
-    :written(written) => written
-    :fields(fields) => "\{{fields.join(", ")}}"
-  }
-}
-
-// What a part adds to the fields of its record.
-fn Rendering.as_fields(take self, name: Str) -> List<Text> {
-  if not name.is_empty() { return ["{name}: {@as_text()}"] }
-  match take self {
-    :written(written) => [written]
-    :fields(fields) => fields
-  }
-}
-
-// A case is written as `off`, `level(3)` or `disk {size: 9}`, depending on what it holds.
-fn Rendering.as_case(take self, name: Str) -> Rendering {
-  if name.is_empty() { return self }
-  :written(match take self {
-    :written(written) => "{name}({written})"
-    :fields([]) => name
-    fields => "{name} {fields.as_text()}"
-  })
-}

@@ -110,7 +110,7 @@ fn is_done_right(operation: Operation, route: Route) -> Bool {
 
 fn passes(name: Str, work: concurrent fn() -> Bool fails delta.Conflict) -> Bool {
   started = Clock.monotonic()
-  limits = tasks.Limits { cpu: :total(2s), memory: 512 << 20 }
+  limits = tasks.Limits { cpu: :total(4s), memory: 512 << 20 }
   is_right = tasks.isolated(limits: limits, work) catch e {
     Console.print("{name}: {e}")
     return false

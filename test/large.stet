@@ -78,6 +78,7 @@ fn refuse_a_long_chain() {
 }
 
 fn main() {
+  tasks.isolated(limits: tasks.Limits { memory: 256 << 20 }, refuse_a_long_chain)
   check("map", counts, counts_from(0), counts_from(10), counts_from(20), changed: width + 10)
 
   text = List.filled_by(width, at => "line {at}")
@@ -86,5 +87,4 @@ fn main() {
   check("list", lines, text, longer, text.reversed(), changed: 1)
 
   check("chain", link, chain(1), chain(2), chain(3), changed: depth)
-  tasks.isolated(limits: tasks.Limits { memory: 256 << 20 }, refuse_a_long_chain)
 }
