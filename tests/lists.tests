@@ -163,3 +163,20 @@ test "a tree whose every list changes size doesn't take exponential time" {
 
   expect applied(tree, before, diff(tree, before, after)) == after
 }
+
+// Levels of two children and of one take turns, as a menu's lists and their items do.
+fn menu(levels: Int) -> Tree {
+  var built = Tree { label: 0, children: [] }
+  for _ in 0..levels {
+    item = Tree { label: 1, children: [built] }
+    built = Tree { label: 0, children: [item, item] }
+  }
+
+  built
+}
+
+test "putting a tree under a new root doesn't pair every node with every other" {
+  before = menu(14)
+  after = Tree { label: 1, children: [before] }
+  expect applied(tree, before, diff(tree, before, after)) == after
+}
