@@ -108,6 +108,23 @@ fn is_done_right(operation: Operation, route: Route) -> Bool {
   }
 }
 
+// A tree of lists, whose levels have these two widths in turn, and share out the leaves.
+fn bush(widths: (Int, Int), leaves: Int, label: Str) -> Level {
+  if leaves <= 1 { return Level { label } }
+
+  // allow(may-not-terminate): one of the widths is over 1.
+  branch = bush((widths.1, widths.0), leaves / widths.0, label)
+  Level { label: "", below: :row(List.filled(widths.0, branch)) }
+}
+
+fn reshapes(from: (Int, Int), to: (Int, Int)) -> Bool {
+  before = bush(from, 5_000, "old")
+  after = bush(to, 5_000, "new")
+  apply(level, before, diff(level, before, after)) == after
+}
+
+const shapes: List<(Int, Int)> = [(1, 2), (2, 1), (2, 2), (2, 3), (3, 2), (1, 9), (9, 1)]
+
 fn passes(name: Str, work: concurrent fn() -> Bool fails delta.Conflict) -> Bool {
   started = Clock.monotonic()
   limits = tasks.Limits { cpu: :total(4s), memory: 512 << 20 }
@@ -127,6 +144,12 @@ fn main() -> u8 {
   for operation in Operation.all {
     for route in Route.all {
       if not passes("{operation} by {route}", () => is_done_right(operation, route)) { code = 1 }
+    }
+  }
+
+  for from in shapes {
+    for to in shapes {
+      if not passes("reshape {from} to {to}", () => reshapes(from, to)) { code = 1 }
     }
   }
 
