@@ -20,6 +20,11 @@ pub fn optional<T, P>(
       (some(a), some(b)) => some(:changed(try diff(differ, a, b)))
       (a, b) => some(:replaced(a, b))
     },
+    on_same: (one, other) => match take (one, other) {
+      (none, none) => true
+      (some(a), some(b)) => are_same(differ, a, b)
+      else => false
+    },
     on_apply: (value, change) => {
       present = take value else fail Difference { before: "a value", after: none }
       some(apply_change(differ, present, change) catch e { fail e.held() })
@@ -39,6 +44,7 @@ pub fn optional<T, P>(
 fn choice<T, P>(
   take job: Job<T, Choice<T, P>>,
   on_diff: pure fn(take T, take T) -> Choice<T, P>?,
+  on_same: pure fn(take T, take T) -> Bool,
   on_apply: pure fn(take T, take P) -> T fails Difference,
   on_invert: pure fn(take P) -> P,
   on_compose: pure fn(take P, take P) -> P fails Difference,
@@ -49,6 +55,7 @@ fn choice<T, P>(
   answer(
     job,
     on_diff,
+    on_same,
     on_apply: (value, patch) => match take patch {
       :replaced(before, after) => {
         if take compare(before, value, on_diff, on_report, on_render) is some(findings) {

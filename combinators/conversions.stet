@@ -24,6 +24,7 @@ pub fn convert_patch<T, P, Q>(
   answer(
     job,
     on_diff: (before, after) => wrap(try diff(differ, before, after)),
+    on_same: (a, b) => are_same(differ, a, b),
     on_apply: (value, patch) => apply_change(differ, value, unwrap(patch)),
     on_invert: patch => wrap(invert_change(differ, unwrap(patch))),
     on_compose: (earlier, later) => wrap(compose_change(differ, unwrap(earlier), unwrap(later))),

@@ -15,6 +15,7 @@ pub fn leaf<T>(
   answer(
     job,
     on_diff: (before, after) => if equal(before, after) { none } else { Leaf { before, after } },
+    on_same: (a, b) => equal(a, b),
     on_apply: (value, patch) => {
       if not equal(patch.before, value) {
         fail Difference { before: format(patch.before), after: format(value) }

@@ -22,6 +22,7 @@ pub fn list<T: Copy, P>(
       edits = diff_items(differ, before, after)
       if edits.all(step => step is :keep(_)) { none } else { edits }
     },
+    on_same: (a, b) => are_same_items(differ, a, b),
     on_apply: (items, edits) => apply_items(differ, items, edits),
     on_invert: edits => invert_items(differ, edits),
     on_compose: (earlier, later) => compose_items(differ, earlier, later),
@@ -86,7 +87,19 @@ fn expect_item<T, P>(differ: Differ<T, P>, take expected: T, take found: T) fail
   fail first_difference(report_change(differ, change))
 }
 
-// No two items are diffed twice, which in a tree of lists would take exponential time.
+fn are_same_items<T, P>(differ: Differ<T, P>, take a: List<T>, take b: List<T>) -> Bool {
+  if a.size != b.size { return false }
+
+  var ones = take a, others = take b
+  while take (ones.pop(), others.pop()) is (some(one), some(other)) {
+    if not are_same(differ, one, other) { return false }
+  }
+
+  true
+}
+
+// No item is diffed twice, or in a tree of lists each node could be diffed with every other. So the
+// run at the end is found by `are_same`.
 fn diff_items<T: Copy, P>(
   differ: Differ<T, P>,
   take before: List<T>,
@@ -96,7 +109,7 @@ fn diff_items<T: Copy, P>(
   while olds.size != news.size
       and olds.last() is some(a)
       and news.last() is some(b)
-      and diff(differ, a, b) is none {
+      and are_same(differ, a, b) {
     _ = olds.pop()
     _ = news.pop()
     same_at_end += 1

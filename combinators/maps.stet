@@ -38,6 +38,7 @@ internal fn by_key<K: Key + Copy, V, C>(
       patch = diff_entries(before, after, entry)
       if patch.is_empty() { none } else { patch }
     },
+    on_same: (a, b) => are_same_entries(a, b, entry),
     on_apply: (entries, patch) => {
       apply_entries(entries, patch, comes_before, format_key, entry)
     },
@@ -53,6 +54,19 @@ internal fn by_key<K: Key + Copy, V, C>(
       enclosed("\{", written, "}")
     },
   )
+}
+
+fn are_same_entries<K: Key + Copy, V, C>(
+  take a: Map<K, V>,
+  take b: Map<K, V>,
+  entry: Differ<V?, C>,
+) -> Bool {
+  var unmatched = take b
+  for (key, value) in take a.into_list() {
+    if not are_same(entry, some(value), unmatched.swap_remove(key)) { return false }
+  }
+
+  unmatched.is_empty()
 }
 
 fn diff_entries<K: Key + Copy, V, C>(

@@ -17,6 +17,7 @@ pub fn record1<T, A, P>(
   answer(
     job,
     on_diff: (before, after) => diff(differ, apart(before), apart(after)),
+    on_same: (a, b) => are_same(differ, apart(a), apart(b)),
     on_apply: (value, patch) => {
       rebuild(apply_change(differ, apart(value), patch) catch e { fail e.under(:field(name)) })
     },
@@ -51,6 +52,11 @@ pub fn record2<T, A, B, P1, P2>(
       (new1, new2) = apart(after)
       patch = (diff(differ1, old1, new1), diff(differ2, old2, new2))
       if patch is (none, none) { none } else { patch }
+    },
+    on_same: (a, b) => {
+      (a1, a2) = apart(a)
+      (b1, b2) = apart(b)
+      are_same(differ1, a1, b1) and are_same(differ2, a2, b2)
     },
     on_apply: (value, patch) => {
       (old1, old2) = apart(value)

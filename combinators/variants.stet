@@ -27,6 +27,11 @@ pub fn variant2<T, A, B, P1, P2>(
       (:second(a), :second(b)) => some(:changed(:second(try diff(differ2, a, b))))
       (a, b) => some(:replaced(rebuild(a), rebuild(b)))
     },
+    on_same: (one, other) => match take (apart(one), apart(other)) {
+      (:first(a), :first(b)) => are_same(differ1, a, b)
+      (:second(a), :second(b)) => are_same(differ2, a, b)
+      else => false
+    },
     on_apply: (value, change) => match take (apart(value), change) {
       (:first(held), :first(patch)) => {
         rebuild(:first(apply_change(differ1, held, patch) catch e { fail e.under(:case(name1)) }))
@@ -106,6 +111,7 @@ pub fn empty(take job: Job<(), Empty>) -> Answer<(), Empty> {
   answer(
     job,
     on_diff: (_, _) => none,
+    on_same: (_, _) => true,
     on_apply: (_, _) => (),
     on_invert: patch => patch,
     on_compose: (earlier, _) => earlier,

@@ -13,6 +13,7 @@ pub type Answer<T, P> { reply: Reply<T, P> }
 
 type Request<T, P> =
   | diff(before: T, after: T)
+  | same(T, T)
   | apply(T, P)
   | invert(P)
   | compose(earlier: P, later: P)
@@ -22,6 +23,7 @@ type Request<T, P> =
 
 type Reply<T, P> =
   | diffed(P?)
+  | same(Bool)
   | value(T)
   | patch(P)
   | findings(List<Finding>)
@@ -34,6 +36,7 @@ type Reply<T, P> =
 fn answer<T, P>(
   take job: Job<T, P>,
   on_diff: pure fn(take T, take T) -> P?,
+  on_same: pure fn(take T, take T) -> Bool,
   on_apply: pure fn(take T, take P) -> T fails Difference,
   on_invert: pure fn(take P) -> P,
   on_compose: pure fn(take P, take P) -> P fails Difference,
@@ -43,6 +46,7 @@ fn answer<T, P>(
 ) -> Answer<T, P> {
   reply: Reply<T, P> = match take job.request {
     :diff(before, after) => :diffed(on_diff(before, after))
+    :same(a, b) => :same(on_same(a, b))
     :apply(value, patch) => :value(on_apply(value, patch))
     :invert(patch) => :patch(on_invert(patch))
     :compose(earlier, later) => :patch(on_compose(earlier, later))
@@ -68,6 +72,12 @@ fn wrong_answer() -> never {
 
 // The combinators call their parts' differs through the functions below. A `_change` function takes
 // a P, and a `_part` function takes a `P?`. A conflict fails as a Difference.
+
+// Whether `diff` would return none. This stops at the first difference, and makes no patch.
+internal fn are_same<T, P>(differ: Differ<T, P>, take a: T, take b: T) -> Bool {
+  :same(is_same) = ask(differ, :same(a, b)) else wrong_answer()
+  is_same
+}
 
 fn apply_change<T, P>(differ: Differ<T, P>, take value: T, take change: P) -> T fails Difference {
   match take ask(differ, :apply(value, change)) {

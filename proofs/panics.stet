@@ -6,6 +6,7 @@ part of delta
 spec fn answers_job<T, P>(job: Job<T, P>, answer: Answer<T, P>) -> Bool {
   match job.request {
     :diff(_, _) => answer.reply is :diffed(_)
+    :same(_, _) => answer.reply is :same(_)
     :apply(_, _) => answer.reply is :value(_) | :refused(_)
     :invert(_) => answer.reply is :patch(_)
     :compose(_, _) => answer.reply is :patch(_) | :refused(_)

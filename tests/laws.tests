@@ -19,6 +19,7 @@ pub fn check_laws<T: Copy + Equal + Owned, P: Copy + Equal>(
       patch = diff(differ, before, after)
       expect applied(differ, before, patch).map(normalize) == some(normalize(after))
       expect (patch is none) == (normalize(before) == normalize(after))
+      check_alignment(differ, before, after, is_same: patch is none)
       patches.push_unique(patch)
     }
   }
@@ -29,6 +30,12 @@ pub fn check_laws<T: Copy + Equal + Owned, P: Copy + Equal>(
       check_composition(differ, earlier, later, values, moves_items, normalize)
     }
   }
+}
+
+// A list that grows keeps its last item in place just if that's the same as the new last one.
+fn check_alignment<T: Copy + Owned, P: Copy>(differ: Differ<T, P>, a: T, b: T, is_same: Bool) {
+  edits = diff<List<T>, delta.Items<T, P>>(job => delta.list(job, differ), [a], [a, b])
+  expect edits is some([_, last]) and (last is :keep(1)) == is_same
 }
 
 // A patch treats values that are the same alike. On any value that it accepts, it can be undone,
