@@ -3,7 +3,7 @@
 // Each law is stated with `same`, which is the user's equality. It may be looser than `==`, as one
 // that ignores case is. No law mentions a format, so they hold however little that shows.
 
-import ./delta { Differ, apply, changes, compose, diff, invert }
+import ./delta { Differ, apply, are_same, compose, diff, invert }
 
 pub type Same<T> = pure fn(T, T) -> Bool
 
@@ -33,6 +33,16 @@ pub spec fn reaches<T: Copy + Owned, P: Copy + Owned>(
     (patch is none) == same(a, b)
       and if applied(differ, a, patch) returns patched { end_alike(same, patched, some(b)) }
   }
+}
+
+// The quick comparison that lists use never takes two values that differ to be the same.
+pub spec fn compares<T: Copy + Owned, P: Copy + Owned>(
+  differ: Differ<T, P>,
+  same: Same<T>,
+  a: T,
+  b: T,
+) -> Bool {
+  if are_same(differ, a, b) returns true { same(a, b) }
 }
 
 // A patch treats values that are the same alike.
@@ -99,6 +109,7 @@ pub spec fn passes<T: Copy + Owned, P: Copy + Owned>(
   trial: Trial<T, P>,
 ) -> Bool {
   reaches(differ, same, trial.a, trial.b)
+    and compares(differ, same, trial.a, trial.b)
     and is_fair(differ, same, trial.earlier, trial.a, trial.b)
     and undoes(differ, same, trial.earlier, trial.a, trial.b)
     and composes(differ, same, trial.earlier, trial.later, trial.a)
@@ -178,8 +189,8 @@ pub spec fn same_entries(
 
 // If two values have a patch, its report isn't empty.
 pub spec fn reports<T: Copy + Owned, P: Copy + Owned>(differ: Differ<T, P>, a: T, b: T) -> Bool {
-  if diff(differ, a, b) returns some(patch) and changes(differ, some(patch)) returns listed {
-    listed.size > 0
+  if diff(differ, a, b) returns some(patch) and delta.has_findings(differ, patch) returns has_any {
+    has_any
   }
 }
 

@@ -280,6 +280,7 @@ pub proof fn list_is_lawful(
   claim passes(job => delta.list(job, part), (a, b) => same_items(kind, a, b), trial)
 
   delta.list_reaches(part, kind, trial.a, trial.b)
+  delta.list_compares(part, kind, trial.a, trial.b)
   delta.list_is_fair(part, kind, trial.earlier, trial.a, trial.b)
   delta.list_undoes(part, kind, trial.earlier, trial.a, trial.b)
   delta.list_composes(part, kind, trial.earlier, trial.later, trial.a)

@@ -16,6 +16,8 @@ fn all_under(take step: Step, take findings: List<Finding>) -> List<Finding> {
 
 // Does for a report what `Difference.held` does for a conflict.
 fn all_held(take findings: List<Finding>) -> List<Finding> {
+  claim result.size == findings.size
+
   var held = List<Finding>()
   for finding in take findings {
     held.push(match take finding {
@@ -27,11 +29,27 @@ fn all_held(take findings: List<Finding>) -> List<Finding> {
   held
 }
 
+spec fn weight(finding: Finding) -> Int {
+  claim result > 0
+
+  :under(_, first, rest) = finding else return 1
+  1 + weight(first) + rest.sum(each => weight(each))
+}
+
+spec fn waiting_weight(waiting: [(Size, Finding)]) -> Int { waiting.sum(each => weight(each.1)) }
+
 fn as_changes(take findings: List<Finding>) -> List<Change> {
+  claim result.is_empty() == findings.is_empty()
+  claim never panics
+  claim terminates
+
   // Each finding waits with the size of its path, and the next one is last.
   var waiting = List<(Size, Finding)>(), path = List<Step>(), listed = List<Change>()
   wait_in_order(edit waiting, 0, findings)
   while take waiting.pop() is some((depth, finding)) {
+    invariant (waiting.is_empty() and listed.is_empty()) == (old findings).is_empty()
+    decreases waiting_weight(waiting)
+
     path.truncate(depth)
     match take finding {
       :here(before, after) => listed.push(Change { path, before, after })
@@ -47,6 +65,9 @@ fn as_changes(take findings: List<Finding>) -> List<Change> {
 }
 
 fn wait_in_order(edit waiting: List<(Size, Finding)>, depth: Size, take findings: List<Finding>) {
+  claim waiting.size == (old waiting).size + findings.size
+  claim waiting_weight(waiting) == waiting_weight(old waiting) + findings.sum(each => weight(each))
+
   var left = take findings
   while take left.pop() is some(finding) { waiting.push((depth, finding)) }
 }

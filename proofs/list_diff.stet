@@ -21,12 +21,29 @@ spec fn pairs_up(part: Part, script: [Move], size: Int, olds: [Value], news: [Va
 
 spec fn end_the_same(part: Part, a: [Value], b: [Value], count: Int) -> Bool {
   0 <= count <= min(a.size, b.size)
-    and every i in 0..count { matches(part, a[a.size - 1 - i], b[b.size - 1 - i]) }
+    and every i in 0..count { seems_same(part, a[a.size - 1 - i], b[b.size - 1 - i]) }
 }
 
 spec fn is_diff(part: Part, script: [Move], a: [Value], b: [Value], at_end: Int) -> Bool {
   end_the_same(part, a, b, at_end)
     and pairs_up(part, script, max(a.size, b.size), a[..a.size - at_end], b[..b.size - at_end])
+}
+
+proof fn compare_items_so_far(part: Part, a: List<Value>, b: List<Value>, n: Int) {
+  require 0 <= n, are_same_items<Value, Patch>.given(part, a, b).reaches(n)
+  claim end_the_same(part, a, b, n)
+    and are_same_items<Value, Patch>.given(part, a, b).after(n).ones == a[..a.size - n]
+    and are_same_items<Value, Patch>.given(part, a, b).after(n).others == b[..b.size - n]
+
+  if n > 0 { compare_items_so_far(part, a, b, n - 1) }
+}
+
+proof fn compares_each_item(part: Part, a: List<Value>, b: List<Value>) {
+  claim if are_same_items(part, a, b) returns true {
+    a.size == b.size and end_the_same(part, a, b, a.size)
+  } by {
+    compare_items_so_far(part, a, b, are_same_items<Value, Patch>.given(part, a, b).passes())
+  }
 }
 
 proof fn diff_trims(part: Part, a: List<Value>, b: List<Value>, n: Int) {
@@ -137,6 +154,7 @@ proof fn diff_leads(part: Part, kind: Kind, script: [Move], a: [Value], b: [Valu
     diff_leads(part, kind, script[1..], a, b[1..], at_end)
   } else {
     part_reaches(part, kind, a[0], b[0])
+    part_compares(part, kind, a[0], b[0])
     diff_leads(part, kind, script[1..], a[1..], b[1..], min(at_end, a.size - 1))
   }
 }

@@ -104,3 +104,21 @@ internal proof fn list_reaches(part: Part, kind: Kind, a: List<Value>, b: List<V
     list_applies(part, a, edits)
   }
 }
+
+internal proof fn list_compares(part: Part, kind: Kind, a: List<Value>, b: List<Value>) {
+  require is_lawful(part, kind)
+  claim laws.compares<List<Value>, List<Edit>>(
+    job => list(job, part),
+    (x, y) => same_items(kind, x, y),
+    a,
+    b,
+  )
+
+  if are_same_items(part, a, b) returns true {
+    compares_each_item(part, a, b)
+    prove every at in 0..a.size { kind(a[at]) == kind(b[at]) } by {
+      spec from_end = a.size - 1 - at
+      part_compares(part, kind, a[a.size - 1 - from_end], b[b.size - 1 - from_end])
+    }
+  }
+}

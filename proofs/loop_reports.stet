@@ -2,6 +2,11 @@
 
 part of delta
 
+// The laws ask this, and not what `changes` lists, since a conflict never spells out all the paths.
+internal fn has_findings<T, P>(differ: Differ<T, P>, take change: P) -> Bool {
+  not report_change(differ, change).is_empty()
+}
+
 spec fn is_reported(part: Part, step: Edit) -> Bool {
   match step {
     :keep(_) => false

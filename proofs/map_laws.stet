@@ -74,6 +74,23 @@ proof fn by_key_reaches(entry: Entry, kind: EntryKind, order: Order, a: Table, b
   }
 }
 
+proof fn by_key_compares(entry: Entry, kind: EntryKind, order: Order, a: Table, b: Table) {
+  require is_lawful(entry, kind)
+  claim laws.compares<Table, Slots>(
+    job => by_key(job, order, hide, entry),
+    (x, y) => same_entries(kind, x, y),
+    a,
+    b,
+  )
+
+  if are_same_entries(a, b, entry) returns true {
+    prove every key: Int { kind(a.get(key)) == kind(b.get(key)) } by {
+      compare_entries_so_far(entry, a, b, a.size, key)
+      part_compares(entry, kind, a.get(key), b.get(key))
+    }
+  }
+}
+
 spec fn key_is_fair(entry: Entry, kind: EntryKind, slot: Slot?, a: Value?, b: Value?) -> Bool {
   if kind(a) == kind(b) and held_after(entry, a, slot) is some(end) {
     not is_refused(entry, b, slot)
@@ -393,6 +410,7 @@ internal proof fn by_key_is_lawful(
   )
 
   by_key_reaches(entry, kind, order, trial.a, trial.b)
+  by_key_compares(entry, kind, order, trial.a, trial.b)
   by_key_is_fair(entry, kind, order, trial.earlier, trial.a, trial.b)
   by_key_undoes(entry, kind, order, trial.earlier, trial.a, trial.b)
   by_key_composes(entry, kind, order, trial.earlier, trial.later, trial.a)

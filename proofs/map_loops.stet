@@ -125,6 +125,21 @@ proof fn compose_refuses_a_key(entry: Entry, earlier: Slots, later: Slots) {
   }
 }
 
+proof fn compare_entries_so_far(entry: Entry, a: Table, b: Table, n: Int, key: Int) {
+  require 0 <= n <= a.size, are_same_entries<Int, Value, Slot>.given(a, b, entry).reaches(n)
+
+  spec unmatched = are_same_entries<Int, Value, Slot>.given(a, b, entry).after(n).unmatched.get(key)
+  claim if is_done(a, n, key) {
+    seems_same(entry, a.get(key), b.get(key))
+  } else {
+    unmatched == b.get(key)
+  }
+
+  if n == 0 { return }
+  compare_entries_so_far(entry, a, b, n - 1, key)
+  next_entry(a, n - 1, key)
+}
+
 proof fn diff_old_keys(entry: Entry, a: Table, b: Table, n: Int, key: Int) {
   require 0 <= n <= a.size, diff_entries<Int, Value, Slot>.given(a, b, entry).loop(1).reaches(n)
 
@@ -142,6 +157,19 @@ proof fn diff_old_keys(entry: Entry, a: Table, b: Table, n: Int, key: Int) {
   next_entry(a, n - 1, key)
 }
 
+proof fn diff_adds_key(entry: Entry, a: Table, b: Table, n: Int, key: Int) {
+  require 0 <= n, diff_entries<Int, Value, Slot>.given(a, b, entry).loop(2).reaches(n + 1)
+
+  spec added = diff_entries<Int, Value, Slot>.given(a, b, entry).loop(1).after(a.size).unmatched
+  spec was = diff_entries<Int, Value, Slot>.given(a, b, entry).loop(2).after(n).patch.get(key)
+  spec now = diff_entries<Int, Value, Slot>.given(a, b, entry).loop(2).after(n + 1).patch.get(key)
+  claim n < added.size
+  claim if added.into_list()[n].0 != key { now == was }
+  claim if added.into_list()[n].0 == key and was is none {
+    diffs_to(entry, none, added.into_list()[n].1, now)
+  }
+}
+
 proof fn diff_new_keys(entry: Entry, a: Table, b: Table, n: Int, key: Int) {
   require 0 <= n, diff_entries<Int, Value, Slot>.given(a, b, entry).loop(2).reaches(n)
 
@@ -156,6 +184,7 @@ proof fn diff_new_keys(entry: Entry, a: Table, b: Table, n: Int, key: Int) {
   diff_old_keys(entry, a, b, a.size, key)
   if n == 0 { return }
   diff_new_keys(entry, a, b, n - 1, key)
+  diff_adds_key(entry, a, b, n - 1, key)
   next_entry(added, n - 1, key)
 }
 

@@ -8,6 +8,10 @@ import ../laws { same_entries, same_items }
 
 spec fn matches(part: Part, a: Value, b: Value) -> Bool { ask(part, :diff(a, b)) is :diffed(none) }
 
+spec fn seems_same<T: Copy + Owned, P: Copy + Owned>(part: Differ<T, P>, a: T, b: T) -> Bool {
+  ask(part, :same(a, b)) is :same(true)
+}
+
 spec fn changed(part: Part, value: Value, patch: Patch) -> Value? {
   if ask(part, :apply(value, patch)) is :value(end) { some(end) } else { none }
 }
@@ -42,6 +46,18 @@ proof fn part_reaches(part: Part, kind: Kind, a: Value, b: Value) {
   claim if ask(part, :diff(a, b)) is :diffed(some(patch)) { turns(part, kind, patch, a, b) }
 
   use_answers(part, diff(part, a, b), none, a, b)
+}
+
+proof fn part_compares<T: Copy + Owned, P: Copy + Owned>(
+  part: Differ<T, P>,
+  kind: pure fn(T) -> T,
+  a: T,
+  b: T,
+) {
+  require is_lawful(part, kind)
+  claim if seems_same(part, a, b) { identical(kind(a), kind(b)) }
+
+  use_laws(part, kind, none, none, a, b)
 }
 
 proof fn part_is_fair(part: Part, kind: Kind, patch: Patch, a: Value, b: Value) {

@@ -5,6 +5,13 @@ part of proved
 
 import ../laws { reports, reports_all }
 
+pub proof fn reported_diffs_are_listed(differ: Part, a: Value, b: Value) {
+  require reports(differ, a, b)
+  claim if diff(differ, a, b) returns some(patch) and delta.changes(differ, patch) returns listed {
+    listed.size > 0
+  }
+}
+
 pub proof fn leaf_reports(
   equal: pure fn(Value, Value) -> Bool,
   format: pure fn(Value) -> Text,
