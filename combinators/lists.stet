@@ -300,8 +300,8 @@ fn report_items<T, P>(differ: Differ<T, P>, take edits: Items<T, P>) -> List<Fin
   var findings = List<Finding>(), old_index = 0, new_index = 0
   for step in take edits {
     place = Step.index(if step is :remove(_) { old_index } else { new_index })
-    old_index += step.size_before()
-    new_index += step.size_after()
+    advance(edit old_index, step.size_before())
+    advance(edit new_index, step.size_after())
     findings.append(all_under(place, match take step {
       :keep(_) => []
       :insert(item) => [:here(none, render(differ, item).as_text())]
@@ -312,3 +312,6 @@ fn report_items<T, P>(differ: Differ<T, P>, take edits: Items<T, P>) -> List<Fin
 
   findings
 }
+
+// This stands alone so that `list_never_panics` can allow its overflow and nothing else.
+fn advance(edit index: Int, count: u32) { index += count }

@@ -103,14 +103,16 @@ internal fn convert_patch_never_panics(
   convert_patch(job, unwrap, wrap, part)
 }
 
-// `apply_items` and `compose_items` rule out the panic in `next_item` by claims of their own. The
-// other two only count items, which overflows for a patch of more than 2^31 edits.
+// `next_item` only panics on an empty list, which it's never given. The other two exceptions count
+// items, which overflows for a patch of more than 2^31 edits.
 internal fn list_never_panics(
   take job: Job<List<Value>, List<Edit>>,
   part: Part,
 ) -> Answer<List<Value>, List<Edit>> {
   proved require behaves(part)
-  claim never panics except [next_item, report_items, prelude.Slice.sum]
+  claim never panics except [next_item, advance, prelude.Slice.sum]
+  claim before next_item<Value>(rest) { rest.size > 0 } except [part]
+  claim before next_item<Edit>(rest) { rest.size > 0 } except [part]
   claim answers_job(job, result)
 
   list(job, part)
