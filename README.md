@@ -47,7 +47,7 @@ variant, a map, a list and a recursive type. Run it with `stet run demo/main.ste
 
 ## Operations
 Each takes the differ first. A patch is a `P?`, where none changes nothing. It's plain data, which
-you can compare, match on, or save in a record that `is Json`, with [one limit](#saving-patches).
+you can compare, match on, or save in a record that `is Json`, with [two limits](#saving-patches).
 
 | Call | Returns |
 |-|-|
@@ -96,8 +96,11 @@ Each takes the job first. Where one needs a differ, pass a function's name, or a
   shifts show as changes to each item. If items have ids, a Map gives smaller patches.
 - **Cost.** The operations take their arguments, so one that you still use is copied once. In a
   recursive variant, write `match take` in `apart` and `rebuild`, so that each level isn't copied
-  too. A differ recurses as deep as its value, and panics if the stack runs out. A linked list of
-  50,000 fits the usual one.
+  too. Diffing a list whose size has changed copies the items that it compares at the end. So if
+  every list down one branch of a tree changes size, that can take the tree's size times its depth.
+- **Depth.** A differ recurses as deep as its value, and panics if the stack runs out. In an optimized
+  program, a linked list of 50,000 fits, and so do lists or maps nested 15,000 deep. Under `stet run`
+  or `stet test`, allow a fifth of that.
 
 ## Saving patches
 A patch carries values, so their types have to be ones that JSON can hold. And JSON has only one
@@ -107,10 +110,14 @@ That's the patch of `optional` around `optional`, and of a map whose values are 
 in a record, as [tests/saving.tests](tests/saving.tests) does. A `List<Int?>` or an optional field
 needs nothing of the kind.
 
+Save a recursive type's patch with `json.encode_deep`. That fails with `TooDeep` if the patch reaches
+more than a few hundred levels into its value, such as the 300th item of a linked list.
+
 ## What's proved, and what's tested
 There are four laws, which [laws.stet](laws.stet) states. In each, "the same" is by your equality,
 which may be as loose as one that ignores case. They hold however little your formats show.
 1. Only values that are the same have no diff, and a diff applied to the first gives the second.
+   The quicker comparison that `list` makes of its items never takes different ones to be the same.
 2. A patch treats values that are the same alike.
 3. An inverse undoes its patch.
 4. A composed patch gives the same result or refusal as its two patches in turn.
@@ -145,11 +152,14 @@ items in a patch, which can only overflow if that has more than 2^31 edits.
   are `map`, `text_map`, `record4` to `record6` and `variant3` to `variant6`.
 
 **Only tested:** whole differs; what a report says, and that a composed or inverted patch has one;
+that it keeps to one line for each change; that a list's unchanged end is found; time and memory;
 a conflict's path and wording; the order of a patched map's keys; that a patch leaves alone what it
 doesn't mention; that a refusal leaves your value alone; and saving patches as JSON. The tests try
 every pair of patches among a few values, also with a format that hides everything and an equality
 that ignores case. They check list patches against a plain model, and generated editing sessions
-against snapshots. A script runs a million entries, and a chain 2,000 deep, through every operation.
+against snapshots, and follow the reports of diffs by hand to see that they give the patched value.
+One script runs a million entries through every operation, and another runs deep and bushy trees
+under limits on time and memory.
 
 **Checked as it runs:** a differ that returns the answer to another job panics. So does one whose
 functions disagree about whether two values differ, if that leaves a conflict with nothing to name.

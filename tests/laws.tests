@@ -19,6 +19,7 @@ pub fn check_laws<T: Copy + Equal + Owned, P: Copy + Equal>(
       patch = diff(differ, before, after)
       expect applied(differ, before, patch).map(normalize) == some(normalize(after))
       expect (patch is none) == (normalize(before) == normalize(after))
+      expect patch is none or applied(differ, after, patch) is none
       check_alignment(differ, before, after, is_same: patch is none)
       patches.push_unique(patch)
     }

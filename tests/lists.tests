@@ -41,6 +41,12 @@ test "a patch and its inverse report nothing" (before: Numbers, after: Numbers) 
   expect report(numbers, compose(numbers, patch, invert(numbers, patch))) == ""
 }
 
+test "a composed patch that shifts items may fit the list that it has made" {
+  shifted = compose(numbers, step([2, 1, 1], [1, 1]), step([1, 1], [2, 1, 9]))
+  expect apply(numbers, [2, 1, 1], shifted) == [2, 1, 9]
+  expect apply(numbers, [2, 1, 9], shifted) == [2, 9, 9]
+}
+
 test "runs too long for one count compose and are reported" {
   most = u32.max_value()
   long: NumbersPatch = [:keep(most), :keep(most), :change(Leaf { before: 1, after: 1 })]

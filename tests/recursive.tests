@@ -134,3 +134,17 @@ test "a patch is plain data, which can be saved" (a: Expr, b: Expr, c: Folder, d
   expect loaded == saved
   expect applied(expr, a, loaded.exprs) == b and applied(folder, c, loaded.folders) == d
 }
+
+fn negated(times: Int, number: Int) -> Expr {
+  var built = Expr.number(number)
+  for _ in 0..times { built = :negated(built) }
+  built
+}
+
+test "a deep patch reads back, and one that's too deep isn't written" {
+  saved = Saved { exprs: diff(expr, negated(100, 1), negated(100, 2)), folders: none }
+  expect json.decode<Saved>(json.encode_deep(saved)) == saved
+
+  deeper = Saved { exprs: diff(expr, negated(600, 1), negated(600, 2)), folders: none }
+  expect json.encode_deep(deeper) fails TooDeep {}
+}
