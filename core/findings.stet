@@ -73,6 +73,8 @@ fn wait_in_order(edit waiting: List<(Size, Finding)>, depth: Size, take findings
 }
 
 fn first_difference(take findings: List<Finding>) -> Difference {
+  claim terminates
+
   if findings.is_empty() {
     panic("a differ's functions disagree about whether two values differ")
   }
@@ -80,6 +82,8 @@ fn first_difference(take findings: List<Finding>) -> Difference {
   var all = take findings, steps = List<Step>()
   var finding = all.swap_remove(0)
   loop {
+    decreases weight(finding)
+
     match take finding {
       :here(before, after) => return Difference { steps_outward: steps.reversed(), before, after }
       :under(step, first, _) => {

@@ -8,9 +8,24 @@ part of delta
 // own.
 type Rendering = written(Text) | pieces(List<Rendering>) | fields(List<Rendering>)
 
+// No less than the passes that `as_text` takes over it.
+spec fn work_for(rendering: Rendering) -> Int {
+  claim result > 0
+
+  match rendering {
+    :written(_) => 1
+    :pieces(pieces) => 1 + pieces.sum(each => work_for(each))
+    :fields(fields) => 4 + fields.size + fields.sum(each => work_for(each))
+  }
+}
+
 fn Rendering.as_text(take self) -> Text {
+  claim terminates
+
   var whole = "", waiting: List<Rendering> = [self]
   while take waiting.pop() is some(next) {
+    decreases waiting.sum(each => work_for(each))
+
     match take next {
       :written(written) => whole.add(written)
       :pieces(pieces) => {
@@ -27,8 +42,13 @@ fn Rendering.as_text(take self) -> Text {
 
 // Puts commas between the parts, and brackets around them.
 fn enclosed(open: Str, take parts: List<Rendering>, close: Str) -> Rendering {
+  claim work_for(result) <= 3 + parts.size + parts.sum(each => work_for(each))
+
   var pieces: List<Rendering> = [:written(open)]
   for at, piece in take parts {
+    invariant pieces.sum(each => work_for(each))
+      <= 1 + at + (old parts)[..at].sum(each => work_for(each))
+
     if at > 0 { pieces.push(:written(", ")) }
     pieces.push(piece)
   }

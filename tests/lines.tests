@@ -39,6 +39,10 @@ test "no kind of line break or terminal code gets through" {
   expect is_one_line(report(delta.text, diff(delta.text, "", odd)))
 }
 
+test "an escape says which character it stands for, and other text is left alone" {
+  expect show<Text, Leaf<Text>>(delta.plain, "é\n\r\u{2028}") == `é\n\u000d\u2028`
+}
+
 test "a layout of the user's own gets just what the format wrote" (written: Text) {
   patch = diff<Text, Leaf<Text>>(delta.plain, written, "{written}\n")
   expect changes<Text, Leaf<Text>>(delta.plain, patch)[0].after == "{written}\n"
