@@ -185,7 +185,7 @@ proof fn diff_new_keys(entry: Entry, a: Table, b: Table, n: Int, key: Int) {
   if n == 0 { return }
   diff_new_keys(entry, a, b, n - 1, key)
   diff_adds_key(entry, a, b, n - 1, key)
-  next_entry(added, n - 1, key)
+  next_entry(added, n - 1, key)  // That pass is the only one that meets its key.
 }
 
 proof fn diffs_each_key(entry: Entry, a: Table, b: Table, key: Int) {
