@@ -1,0 +1,75 @@
+// The order of a list's ids, none of which is repeated.
+
+part of delta
+
+// The patch for an order is a positional list's patch, whose items are ids. An id that moves is
+// removed and inserted. One that stays, and that the patch expects, is changed to itself.
+pub type IdOrder<K> = Items<K, Leaf<K>>
+
+fn diff_order<K: Key + Copy + Owned>(before: [K], after: [K]) -> IdOrder<K>? {
+  if before == after { return none }
+
+  var steps = IdOrder<K>(), from = 0, to = 0
+  for (old_at, new_at) in staying(before, after) {
+    push_exchange(edit steps, before[from..old_at], after[to..new_at])
+    steps.push(:change(Leaf { before: before[old_at], after: after[new_at] }))
+    from = old_at + 1
+    to = new_at + 1
+  }
+
+  push_exchange(edit steps, before[from..], after[to..])
+  only_neighbors(steps)
+}
+
+fn push_exchange<K: Copy + Owned>(edit steps: IdOrder<K>, leaving: [K], arriving: [K]) {
+  for id in leaving { steps.push(:remove(id)) }
+  for id in arriving { steps.push(:insert(id)) }
+}
+
+// Only counts the ids that stay, unless they're beside one that leaves or arrives.
+fn only_neighbors<K: Copy>(steps: [ItemEdit<K, Leaf<K>>]) -> IdOrder<K> {
+  var order = IdOrder<K>()
+  for at, step in steps {
+    is_needed = step.shifts()
+      or (at > 0 and steps[at - 1].shifts())
+      or (at + 1 < steps.size and steps[at + 1].shifts())
+    push_edit(edit order, if is_needed { step } else { :keep(1) })
+  }
+
+  order
+}
+
+fn ItemEdit.shifts(self) -> Bool { self is :insert(_) | :remove(_) }
+
+// Returns the old and new positions of as many ids as can stay. On a tie, the earliest stay.
+fn staying<K: Key + Copy>(before: [K], after: [K]) -> List<(Int, Int)> {
+  var new_positions = Map<K, Int>(), shared = List<(Int, Int)>()
+  for at, id in after { new_positions[id] = at }
+  for at, id in before {
+    if new_positions.get(id) is some(new_at) { shared.push((at, new_at)) }
+  }
+
+  longest_rise(shared.map(pair => pair.1)).map(at => shared[at])
+}
+
+// Returns the indexes of the longest subsequence that rises, or of the earliest if several tie.
+fn longest_rise(values: [Int]) -> List<Int> {
+  // `lengths[i]` is the size of the longest rise that starts at i, and `starts[n]` is the highest
+  // value so far that starts a rise of n + 1.
+  var lengths = List.filled(values.size, 0), starts = List<Int>()
+  for at, value in reverse values {
+    following = starts.partition_point(start => start > value)
+    if following == starts.size { starts.push(value) } else { starts[following] = value }
+    lengths[at] = following + 1
+  }
+
+  var rise = List<Int>()
+  for at, value in values {
+    if lengths[at] == starts.size - rise.size
+        and (rise.is_empty() or values[rise[rise.size - 1]] < value) {
+      rise.push(at)
+    }
+  }
+
+  rise
+}
