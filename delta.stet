@@ -46,12 +46,20 @@ pub fn compose<T, P>(differ: Differ<T, P>, take earlier: P?, take later: P?) -> 
 
 // Lists what a patch changes, for a caller that lays out its own report.
 pub fn changes<T, P>(differ: Differ<T, P>, take patch: P?) -> List<Change> {
-  as_changes(report_part(differ, patch))
+  var listed = List<Change>()
+  for line in take report_lines(differ, patch) { listed.push(line.change) }
+  listed
+}
+
+// Like `changes`, but also says which items of a list that's followed by id come, go or move, and
+// where.
+pub fn report_lines<T, P>(differ: Differ<T, P>, take patch: P?) -> List<Line> {
+  as_lines(report_part(differ, patch))
 }
 
 // Describes a patch, with a line for each change. It's empty if nothing changes.
 pub fn report<T, P>(differ: Differ<T, P>, take patch: P?) -> Text {
-  changes(differ, patch).map(change => "{change}").join("\n")
+  report_lines(differ, patch).map(line => "{line}").join("\n")
 }
 
 // Writes a value as a report would.

@@ -73,3 +73,65 @@ fn longest_rise(values: [Int]) -> List<Int> {
 
   rise
 }
+
+// The id that an edit expects, and the one that it leaves.
+fn id_before<K: Copy + Owned>(step: ItemEdit<K, Leaf<K>>) -> K? {
+  match step {
+    :remove(id) => some(id)
+    :change(change) => some(change.before)
+    :insert(_) | :keep(_) => none
+  }
+}
+
+fn id_after<K: Copy + Owned>(step: ItemEdit<K, Leaf<K>>) -> K? {
+  match step {
+    :insert(id) => some(id)
+    :change(change) => some(change.after)
+    :remove(_) | :keep(_) => none
+  }
+}
+
+// Where the ids that a patch names are, before it and after it.
+data Positions<K: Key> { before: Map<K, Int> = Map(), after: Map<K, Int> = Map() }
+
+fn positions_in<K: Key + Copy + Owned>(order: [ItemEdit<K, Leaf<K>>]) -> Positions<K> {
+  var positions = Positions<K> {}, from = 0, to = 0
+  for step in order {
+    if id_before(step) is some(id) { positions.before[id] = from }
+    if id_after(step) is some(id) { positions.after[id] = to }
+    advance(edit from, step.size_before())
+    advance(edit to, step.size_after())
+  }
+
+  positions
+}
+
+// The net change to each id that comes, goes or moves.
+fn placements_in<K: Key + Copy + Owned>(order: [ItemEdit<K, Leaf<K>>]) -> Map<K, Placement> {
+  positions = positions_in(order)
+  var placements = Map<K, Placement>()
+  for id, at in positions.after { placements[id] = :added(at) }
+  for id, from in positions.before {
+    placements[id] = if positions.after.get(id) is some(to) {
+      :moved(from, to)
+    } else {
+      :removed(from)
+    }
+  }
+
+  // Items that are only counted stay, so no other stays if it passes one of them.
+  for stretch in order.split_where(step => step is :keep(count) and count > 0) {
+    for id in unmoved(stretch) { placements.swap_remove(id) }
+  }
+
+  placements
+}
+
+// The ids that a patch says stay, unless more can, as when it moves one and then moves it back. On
+// a tie its own are taken, so that an inverse moves the same items.
+fn unmoved<K: Key + Copy + Owned>(stretch: [ItemEdit<K, Leaf<K>>]) -> List<K> {
+  before = stretch.filter_map(id_before)
+  most = staying(before, stretch.filter_map(id_after))
+  own = stretch.filter(step => id_before(step) == id_after(step)).filter_map(id_before)
+  if most.size > own.size { most.map(pair => before[pair.0]) } else { own }
+}

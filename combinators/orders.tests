@@ -27,3 +27,24 @@ test "the longest rise is the one that's found by trying them all" (drawn: [u8; 
   values = drawn[..each(0..=9)].map(value => Int(value))
   expect longest_rise(values) == rises(values).min_by(rise => (-rise.size, rise))
 }
+
+fn placed(order: IdOrder<Int>) -> List<(Int, Placement)> {
+  placements_in(order).into_list().sorted_by(pair => pair.0)
+}
+
+test "a placement counts the items that a patch doesn't name" {
+  expect placed([:insert(4), expects(1), :remove(2), :keep(3), :insert(5), :remove(4)])
+    == [(2, :removed(1)), (4, :moved(5, 0)), (5, :added(5))]
+}
+
+test "an id that's put back hasn't moved, unless it has passed another" {
+  expect placed([:remove(1), :keep(0), :insert(1), expects(2)]) == []
+  expect placed([:remove(1), :remove(2), :insert(1), :insert(2)]) == []
+  expect placed([:insert(3), :remove(1), :keep(1), :insert(1), :remove(3)])
+    == [(1, :moved(0, 2)), (3, :moved(2, 0))]
+}
+
+test "of two ids that change places, the one that the patch moves is reported" {
+  expect placed([:insert(2), expects(1), :remove(2)]) == [(2, :moved(1, 0))]
+  expect placed([:remove(2), expects(1), :insert(2)]) == [(2, :moved(0, 1))]
+}

@@ -5,7 +5,10 @@
 
 part of delta
 
-type Finding = here(before: Text?, after: Text?) | under(Step, first: Finding, rest: List<Finding>)
+type Finding =
+  | here(before: Text?, after: Text?)
+  | placed(Placement, before: Text?, after: Text?)
+  | under(Step, first: Finding, rest: List<Finding>)
 
 fn all_under(take step: Step, take findings: List<Finding>) -> List<Finding> {
   if findings.is_empty() or step.is_nameless() { return findings }
@@ -38,13 +41,13 @@ spec fn weight(finding: Finding) -> Int {
 
 spec fn waiting_weight(waiting: [(Size, Finding)]) -> Int { waiting.sum(each => weight(each.1)) }
 
-fn as_changes(take findings: List<Finding>) -> List<Change> {
+fn as_lines(take findings: List<Finding>) -> List<Line> {
   claim result.is_empty() == findings.is_empty()
   claim never panics
   claim terminates
 
   // Each finding waits with the size of its path, and the next one is last.
-  var waiting = List<(Size, Finding)>(), path = List<Step>(), listed = List<Change>()
+  var waiting = List<(Size, Finding)>(), path = List<Step>(), listed = List<Line>()
   wait_in_order(edit waiting, 0, findings)
   while take waiting.pop() is some((depth, finding)) {
     invariant (waiting.is_empty() and listed.is_empty()) == (old findings).is_empty()
@@ -52,7 +55,10 @@ fn as_changes(take findings: List<Finding>) -> List<Change> {
 
     path.truncate(depth)
     match take finding {
-      :here(before, after) => listed.push(Change { path, before, after })
+      :here(before, after) => listed.push(Line { change: Change { path, before, after } })
+      :placed(placement, before, after) => {
+        listed.push(Line { change: Change { path, before, after }, placement })
+      }
       :under(step, first, rest) => {
         path.push(step)
         wait_in_order(edit waiting, path.size, rest)
@@ -85,7 +91,9 @@ fn first_difference(take findings: List<Finding>) -> Difference {
     decreases weight(finding)
 
     match take finding {
-      :here(before, after) => return Difference { steps_outward: steps.reversed(), before, after }
+      :here(before, after) | :placed(_, before, after) => {
+        return Difference { steps_outward: steps.reversed(), before, after }
+      }
       :under(step, first, _) => {
         steps.push(step)
         finding = first

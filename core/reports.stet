@@ -2,8 +2,8 @@
 
 part of delta
 
-// One step from a value to a part of it. A key is as its map's differ formats it. In a Change, an
-// index is the item's position after the patch, or before it if the item is removed.
+// One step from a value to a part of it. A key or an id is as its differ formats it. In a Change,
+// an index is the item's position after the patch, or before it if the item is removed.
 pub type Step = field(Text) | case(Text) | key(Text) | index(Int)
 
 // A path leaves out a part with no name, since its own parts count as those of the value around it.
@@ -12,6 +12,13 @@ fn Step.is_nameless(self) -> Bool { self is :field("") | :case("") }
 // One line of a report. `before` is none for something added, and `after` for something removed.
 // The fields are just as their formats wrote them, and are only escaped when the Change is printed.
 pub data Change { path: List<Step>, before: Text?, after: Text? }
+
+// Where an item comes, goes or moves, in a list that's followed by id. Positions count from 0.
+pub type Placement = added(at: Int) | removed(at: Int) | moved(from: Int, to: Int)
+
+// A Change, with its item's positions if it has any. They aren't in Change or Step, since callers'
+// patterns list all of those types' fields and cases.
+pub data Line { change: Change, placement: Placement? = none }
 
 // Why a patch was refused. `expected` or `found` is none where that is the absence of a value.
 pub data Conflict { path: List<Step>, expected: Text?, found: Text? }
@@ -49,6 +56,18 @@ Change is Shown {
       (none, some(after)) => "+ {place}{after}"
       (some(before), none) => "- {place}{before}"
       else => "~ {place}{or_nothing(@before)} -> {or_nothing(@after)}"
+    })
+  }
+}
+
+Line is Shown {
+  fn text(self) -> Text {
+    placement = @placement else return "{@change}"
+    item = path_text(@change.path)
+    one_line(match placement {
+      :added(at) => "+ {item} at {at}: {or_nothing(@change.after)}"
+      :removed(at) => "- {item} at {at}: {or_nothing(@change.before)}"
+      :moved(from, to) => "> {item}: moved from {from} to {to}"
     })
   }
 }

@@ -1,6 +1,6 @@
 // No value, key or name can add a line to a report or a conflict, or redraw one in a terminal.
 
-import delta { Answer, Entries, Job, Leaf, apply, changes, diff, report, show }
+import delta { Answer, Change, Entries, Job, Leaf, Line, apply, changes, diff, report, show }
 
 type Notes = Map<Text, Text>
 type NotesPatch = Entries<Text, Text, Leaf<Text>>
@@ -46,4 +46,14 @@ test "an escape says which character it stands for, and other text is left alone
 test "a layout of the user's own gets just what the format wrote" (written: Text) {
   patch = diff<Text, Leaf<Text>>(delta.plain, written, "{written}\n")
   expect changes<Text, Leaf<Text>>(delta.plain, patch)[0].after == "{written}\n"
+}
+
+test "a line gives its item's positions, and is escaped like any other" {
+  path: List<delta.Step> = [:field("rules"), :key("a\nb")]
+  added = Change { path, before: none, after: "x\n" }
+  removed = Change { path, before: "x\n", after: none }
+  expect "{Line { change: added }}" == `+ rules[a\nb]: x\n`
+  expect "{Line { change: added, placement: :added(2) }}" == `+ rules[a\nb] at 2: x\n`
+  expect "{Line { change: removed, placement: :removed(1) }}" == `- rules[a\nb] at 1: x\n`
+  expect "{Line { change: added, placement: :moved(3, 0) }}" == `> rules[a\nb]: moved from 3 to 0`
 }
