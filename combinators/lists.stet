@@ -10,8 +10,7 @@ pub type ItemEdit<T, P> = keep(count: u32) | insert(T) | remove(T) | change(P)
 pub type Items<T, P> = List<ItemEdit<T, P>>
 
 // Diffs a list by position. One run of items that's added or removed anywhere is found as such, but
-// items that shift for any other reason are each changed. If items have ids, a map suits them
-// better.
+// items that shift for any other reason are each changed. If items have ids, use `list_by_id`.
 pub fn list<T: Copy, P>(
   take job: Job<List<T>, Items<T, P>>,
   differ: Differ<T, P>,
@@ -27,12 +26,14 @@ pub fn list<T: Copy, P>(
     on_invert: edits => invert_items(differ, edits),
     on_compose: (earlier, later) => compose_items(differ, earlier, later),
     on_report: edits => report_items(differ, simplify_items(differ, edits)),
-    on_render: items => {
-      var written = List<Rendering>()
-      for item in take items { written.push(render(differ, item)) }
-      enclosed("[", written, "]")
-    },
+    on_render: items => render_items(differ, items),
   )
+}
+
+fn render_items<T, P>(differ: Differ<T, P>, take items: List<T>) -> Rendering {
+  var written = List<Rendering>()
+  for item in take items { written.push(render(differ, item)) }
+  enclosed("[", written, "]")
 }
 
 // How many items an edit covers in the list that it's applied to, and in the result.

@@ -74,6 +74,35 @@ fn longest_rise(values: [Int]) -> List<Int> {
   rise
 }
 
+fn apply_order<K>(ids: Differ<K, Leaf<K>>, take before: List<K>, take order: IdOrder<K>?) -> List<K>
+    fails Difference {
+  steps = take order else return before
+  apply_items(ids, before, steps) catch e { fail e.under_expected_id() }
+}
+
+fn invert_order<K>(ids: Differ<K, Leaf<K>>, take order: IdOrder<K>?) -> IdOrder<K>? {
+  invert_items(ids, try take order)
+}
+
+fn compose_orders<K>(
+  ids: Differ<K, Leaf<K>>,
+  take earlier: IdOrder<K>?,
+  take later: IdOrder<K>?,
+) -> IdOrder<K>? fails Difference {
+  first = take earlier else return later
+  second = take later else return first
+  compose_items(ids, first, second) catch e { fail e.under_expected_id() }
+}
+
+// Makes a conflict at a position into one about the id that should be there.
+fn Difference.under_expected_id(take self) -> Difference {
+  if @steps_outward is [:index(at)] and @before is some(expected) and @after is some(found) {
+    return id_conflict(expected, "{expected} at {at}", "{found} at {at}")
+  }
+
+  self
+}
+
 // The id that an edit expects, and the one that it leaves.
 fn id_before<K: Copy + Owned>(step: ItemEdit<K, Leaf<K>>) -> K? {
   match step {

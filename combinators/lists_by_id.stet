@@ -1,0 +1,172 @@
+// Lists whose items are followed by their ids.
+//
+// Unless an id is repeated, such a list is an order of ids and a map from each id to its item. A
+// patch has a half for each, so an edit knows nothing of positions, and a move nothing of content.
+
+part of delta
+
+// A list that repeats an id is `:replaced` whole.
+pub type ItemsById<K, T, P> = Choice<List<T>, IdEdits<K, T, P>>
+
+// `order` is none in a patch that only edits.
+pub data IdEdits<K: Key, T, P> { order: IdOrder<K>?, items: Entries<K, Held<T>, P> }
+
+// Lets JSON tell an item that's none from one that's absent.
+pub data Held<T> { item: T }
+
+// Diffs a list by its items' ids, and finds the fewest moves. Items that are the same must have the
+// same id. Ids are told apart by `==`, and `comes_before` only sorts reports.
+pub fn list_by_id<K: Key + Copy + Owned, T: Copy, P>(
+  take job: Job<List<T>, ItemsById<K, T, P>>,
+  id_of: pure fn(T) -> K,
+  comes_before: pure fn(K, K) -> Bool,
+  format_id: pure fn(K) -> Text,
+  differ: Differ<T, P>,
+) -> Answer<List<T>, ItemsById<K, T, P>> {
+  in_halves(
+    job,
+    id_of,
+    comes_before,
+    format_id,
+    differ,
+    ids: id => leaf(id, (a, b) => a == b, format_id),
+    entry: slot => optional(slot, held => held_item(held, differ)),
+  )
+}
+
+fn held_item<T, P>(take job: Job<Held<T>, P>, differ: Differ<T, P>) -> Answer<Held<T>, P> {
+  convert(job, held => held.item, item => Held { item }, differ)
+}
+
+type IdEntry<T, P> = Differ<Held<T>?, Optional<Held<T>, P>>
+
+fn in_halves<K: Key + Copy + Owned, T: Copy, P>(
+  take job: Job<List<T>, ItemsById<K, T, P>>,
+  id_of: pure fn(T) -> K,
+  comes_before: pure fn(K, K) -> Bool,
+  format_id: pure fn(K) -> Text,
+  differ: Differ<T, P>,
+  ids: Differ<K, Leaf<K>>,
+  entry: IdEntry<T, P>,
+) -> Answer<List<T>, ItemsById<K, T, P>> {
+  choice(
+    job,
+    on_diff: (before, after) => {
+      old_ids = before.map(id_of)
+      new_ids = after.map(id_of)
+      if first_repeat(old_ids) is not none or first_repeat(new_ids) is not none {
+        if are_same_items(differ, before, after) { return none }
+        return some(:replaced(before, after))
+      }
+
+      order = diff_order(old_ids, new_ids)
+      items = diff_entries(under_ids(before, id_of), under_ids(after, id_of), entry)
+      if order is none and items.is_empty() {
+        none
+      } else {
+        some(:changed(IdEdits { order, items }))
+      }
+    },
+    on_same: (a, b) => are_same_items(differ, a, b),
+    on_apply: (items, edits) => {
+      old_ids = items.map(id_of)
+      if first_repeat(old_ids) is some(id) {
+        fail id_conflict(format_id(id), "a unique id", "a repeated id")
+      }
+
+      patched = apply_entries(under_ids(items, id_of), edits.items, comes_before, format_id, entry)
+      new_ids = apply_order(ids, old_ids, edits.order)
+      in_order(new_ids, patched, id_of, format_id)
+    },
+    on_invert: edits => IdEdits {
+      order: invert_order(ids, edits.order),
+      items: invert_entries(edits.items, entry),
+    },
+    on_compose: (earlier, later) => {
+      items = compose_entries(earlier.items, later.items, format_id, entry)
+      IdEdits { order: compose_orders(ids, earlier.order, later.order), items }
+    },
+    on_report: edits => report_by_id(edits, comes_before, format_id, entry),
+    on_render: items => some(render_items(differ, items)),
+  )
+}
+
+fn id_conflict(take id: Text, take expected: Text?, take found: Text?) -> Difference {
+  Difference { steps_outward: [:key(id)], before: expected, after: found }
+}
+
+fn first_repeat<K: Key + Copy + Owned>(ids: [K]) -> K? {
+  var seen = Set<K>()
+  for id in ids {
+    if not seen.add(id) { return some(id) }
+  }
+
+  none
+}
+
+fn under_ids<K: Key + Copy + Owned, T>(
+  take items: List<T>,
+  id_of: pure fn(T) -> K,
+) -> Map<K, Held<T>> {
+  var held = Map<K, Held<T>>()
+  held.reserve(items.size)
+  for item in take items { _ = held.put(id_of(item), Held { item }) }
+  held
+}
+
+// Puts the two halves together. They only disagree if a patch was written by hand, or an edit has
+// changed an id that's worked out from several fields. Its inverse couldn't find that item.
+fn in_order<K: Key + Copy + Owned, T>(
+  ids: [K],
+  take held: Map<K, Held<T>>,
+  id_of: pure fn(T) -> K,
+  format_id: pure fn(K) -> Text,
+) -> List<T> fails Difference {
+  var items = List<T>(), unplaced = take held
+  for id in ids {
+    Held { item } =
+      take unplaced.swap_remove(id) else fail id_conflict(format_id(id), "a value", none)
+    if id_of(item) != id {
+      fail id_conflict(format_id(id), format_id(id), format_id(id_of(item)))
+    }
+
+    items.push(item)
+  }
+
+  if not unplaced.is_empty() {
+    fail id_conflict(format_id(unplaced.key_at(0)), none, "a value")
+  }
+
+  items
+}
+
+fn report_by_id<K: Key + Copy + Owned, T, P>(
+  take edits: IdEdits<K, T, P>,
+  comes_before: pure fn(K, K) -> Bool,
+  format_id: pure fn(K) -> Text,
+  entry: IdEntry<T, P>,
+) -> List<Finding> {
+  var each_id = Map<K, List<Finding>>()
+  for (id, change) in take edits.items.into_list() { each_id[id] = report_change(entry, change) }
+  if edits.order is some(order) {
+    for id, placement in placements_in(order) {
+      add_placement(edit each_id.get_or_insert(id, []), placement)
+    }
+  }
+
+  var findings = List<Finding>()
+  for (id, inside) in take in_key_order(each_id, comes_before) {
+    findings.append(all_under(:key(format_id(id)), inside))
+  }
+
+  findings
+}
+
+// A move has its own line, and an addition or a removal is the line that shows its item.
+fn add_placement(edit findings: List<Finding>, placement: Placement) {
+  if placement is :moved(from, to) {
+    findings.insert(0, :placed(placement, "at {from}", "moved to {to}"))
+  } else if findings is [:here(before, after)] {
+    findings = [:placed(placement, before, after)]
+  }
+}
