@@ -82,10 +82,7 @@ fn in_halves<K: Key + Copy + Owned, T: Copy, P>(
       order: invert_order(ids, edits.order),
       items: invert_entries(edits.items, entry),
     },
-    on_compose: (earlier, later) => {
-      items = compose_entries(earlier.items, later.items, format_id, entry)
-      IdEdits { order: compose_orders(ids, earlier.order, later.order), items }
-    },
+    on_compose: (earlier, later) => compose_by_id(earlier, later, format_id, ids, entry),
     on_report: edits => report_by_id(edits, comes_before, format_id, entry),
     on_render: items => some(render_items(differ, items)),
   )
@@ -138,6 +135,102 @@ fn in_order<K: Key + Copy + Owned, T>(
   }
 
   items
+}
+
+fn compose_by_id<K: Key + Copy + Owned, T, P>(
+  take earlier: IdEdits<K, T, P>,
+  take later: IdEdits<K, T, P>,
+  format_id: pure fn(K) -> Text,
+  ids: Differ<K, Leaf<K>>,
+  entry: IdEntry<T, P>,
+) -> IdEdits<K, T, P> fails Difference {
+  if earlier.order is none and later.order is none {
+    return IdEdits {
+      order: none,
+      items: compose_entries(earlier.items, later.items, format_id, entry),
+    }
+  }
+
+  left = whereabouts(earlier, :after)
+  wanted = whereabouts(later, :before)
+  items = compose_entries(earlier.items, later.items, format_id, entry)
+  order = compose_orders(ids, earlier.order, later.order)
+
+  // Each half can follow. But one may need an id that the other has put elsewhere, or has no room
+  // for.
+  expect_whereabouts(left, wanted, format_id)
+  if order is some(steps) { expect_room(left, wanted, only_counted(steps), format_id) }
+  IdEdits { order, items }
+}
+
+type Side = before | after
+type Whereabouts = absent | somewhere | at(Int)
+
+// What a patch says of each id that it names, in the list on one side of it.
+fn whereabouts<K: Key + Copy + Owned, T, P>(
+  edits: IdEdits<K, T, P>,
+  side: Side,
+) -> Map<K, Whereabouts> {
+  var known = Map<K, Whereabouts>()
+  for id, change in edits.items {
+    is_absent = if side == :before {
+      change is :replaced(none, _)
+    } else {
+      change is :replaced(_, none)
+    }
+
+    known[id] = if is_absent { :absent } else { :somewhere }
+  }
+
+  order = edits.order else return known
+  Positions { before, after } = positions_in(order)
+  for id, at in if side == :before { before } else { after } { known[id] = :at(at) }
+  known
+}
+
+fn expect_whereabouts<K: Key>(
+  left: Map<K, Whereabouts>,
+  wanted: Map<K, Whereabouts>,
+  format_id: pure fn(K) -> Text,
+) fails Difference {
+  for id, expected in wanted {
+    found = left.get(id) else continue
+    if found == expected or (found, expected) is (:somewhere, :at(_)) | (:at(_), :somewhere) {
+      continue
+    }
+
+    name = format_id(id)
+    fail id_conflict(name, expected.as_text(name), found.as_text(name))
+  }
+}
+
+fn Whereabouts.as_text(self, id: Str) -> Text? {
+  match self {
+    :absent => none
+    :somewhere => "a value"
+    :at(at) => "{id} at {at}"
+  }
+}
+
+// An id that neither patch gives a position has to be one of the items that they only count.
+fn expect_room<K: Key>(
+  left: Map<K, Whereabouts>,
+  wanted: Map<K, Whereabouts>,
+  counted: Int,
+  format_id: pure fn(K) -> Text,
+) fails Difference {
+  var used = 0
+  for id, found in left {
+    if found is not :somewhere or wanted.get(id) is some(:at(_)) { continue }
+    if used >= counted { fail id_conflict(format_id(id), none, "a value") }
+    used += 1
+  }
+
+  for id, expected in wanted {
+    if expected is not :somewhere or left.has(id) { continue }
+    if used >= counted { fail id_conflict(format_id(id), "a value", none) }
+    used += 1
+  }
 }
 
 fn report_by_id<K: Key + Copy + Owned, T, P>(

@@ -1,7 +1,7 @@
 // Checks `list_by_id` against a slow model of the rules in NOTES.md, and against the laws.
 
 import delta { Placement, apply, compose, diff, invert, report_lines }
-import ./agendas { Task, Tasks, TasksPatch, agenda, listed }
+import ./agendas { Task, Tasks, TasksPatch, agenda, listed, reorder, tick }
 import ./laws { applied, check_composition, check_laws }
 
 fn ids(items: Tasks) -> List<Int> { items.map(item => item.id) }
@@ -216,4 +216,24 @@ test "patches out of order, on other versions, keep the laws" (actions: [Action;
       check_composition(agenda, earlier, later, all)
     }
   }
+}
+
+test "two patches compose just if some list would accept them in turn" {
+  small = arrangements([1, 2, 3], 3)
+  ticks = [1, 2, 3].map(tick) + [compose(agenda, tick(2), tick(3))]
+  laters = ticks + small.flat_map(before => small.map(after => reorder(before, after)))
+  start = List.filled_by(each(0..=3), at => at + 1)
+  lists = arrangements([1, 2, 3, 4, 5], 3).map(order => listed(order))
+  for earlier in ticks + small.map(after => reorder(start, after)) {
+    middles = lists.filter_map(items => applied(agenda, items, earlier))
+    for later in laters {
+      can_follow = middles.any(items => applied(agenda, items, later) is not none)
+      expect composes(earlier, later) == can_follow
+    }
+  }
+}
+
+fn composes(earlier: TasksPatch?, later: TasksPatch?) -> Bool {
+  _ = compose(agenda, earlier, later) catch _ { return false }
+  true
 }

@@ -83,6 +83,28 @@ test "a composed patch reports each item's net change, and expects all that its 
   expect report(agenda, compose(agenda, reorder([1, 2], [2, 1]), reorder([2, 1], [1, 2]))) == ""
 }
 
+fn clash(earlier: TasksPatch?, later: TasksPatch?) -> Text {
+  _ = compose(agenda, earlier, later) catch conflict { return "{conflict}" }
+  "composed"
+}
+
+test "a patch that can't follow another names the id" {
+  addition = reorder([2, 3, 4], [1, 2, 3, 4])
+  expect clash(addition, reorder([3, 2, 1, 4], [3, 2, 1]))
+    == "[#1]: expected #1 at 2, but found #1 at 0"
+  expect clash(addition, reorder([3, 2, 1, 4], [2, 1, 4]))
+    == "[#3]: expected #3 at 0, but found #1 at 0"
+  expect clash(addition, reorder([1, 5, 3, 4], [1, 5, 3, 4, 2]))
+    == "[#2]: expected nothing, but found #2 at 1"
+  expect clash(reorder([1, 2, 3], [2, 3]), reorder([2, 1], [2, 1, 4]))
+    == "[#1]: expected #1 at 1, but found nothing"
+  expect clash(reorder([1, 2], [2]), tick(1)) == "[#1]: expected a value, but found nothing"
+  expect clash(reorder([1], [1, 2]), tick(3)) == "[#3]: expected a value, but found nothing"
+  expect clash(tick(3), reorder([1], [1, 2])) == "[#3]: expected nothing, but found a value"
+  expect clash(reorder([1], [1, 1]), tick(1))
+    == "[#1]: expected a unique id, but found a repeated id"
+}
+
 test "a list that repeats an id is replaced whole" {
   patch = reorder([1], [1, 1])
   one = `{id: 1, title: "a", done: false}`
