@@ -1,6 +1,7 @@
 import delta { Answer, ItemsById, Job, Leaf, Record3 }
 import delta { apply, changes, compose, diff, invert, report, report_lines, show }
 import ./agendas { TasksPatch, listed, reorder, tick, agenda }
+import ./laws { check_laws }
 
 fn refusal(patch: TasksPatch?, ids: List<Int>) -> Text {
   _ = apply(agenda, listed(ids), patch) catch conflict { return "{conflict}" }
@@ -172,4 +173,8 @@ test "the order inside a removed item is part of what's expected" {
   found.sections[1].sections.reverse()
   expect apply(section, found, patch) fails conflict
     and "{conflict}" == "sections[#2].sections[#8]: expected at 1, but found moved to 0"
+}
+
+test "any trees keep the laws" (a: Section, b: Section, c: Section) {
+  check_laws(section, [a, b, c, mirrored(a)])
 }

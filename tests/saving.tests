@@ -3,6 +3,8 @@
 import delta { Answer, Differ, Empty, Entries, Items, Job, Leaf, Optional, Record3 }
 import delta { apply, diff, empty, float, list, optional, plain, record1, record3, text, text_map }
 import json { Json }
+import ./agendas { Task, Tasks, agenda, listed }
+import ./odd_ids { slots }
 
 data Saved<P: Json> is Json { patch: P? }
 
@@ -75,4 +77,23 @@ type Tags = Map<Text, ()>
 
 test "a key that holds nothing isn't taken for a missing one" (a: Tags, b: Tags) {
   check_saved<Tags, Entries<Text, (), Empty>>(job => text_map(job, empty), a, b)
+}
+
+test "the patch of a list by id reads back" (a: Tasks, b: Tasks) {
+  check_saved(agenda, a, b)
+  check_saved(agenda, listed([1, 2, 3, 4]), listed([4, 1, 5, 3], done: [4]))
+}
+
+test "it does so even if items and ids are optional" (a: List<Int?>, b: List<Int?>) {
+  check_saved(slots, a, b)
+}
+
+test "one move among 100,000 items is one line, and a small patch" {
+  var before = List.filled_by(100_000, id => Task { id, title: "a" })
+  before[0].title = "a".repeat(10_000)
+  after = before[1..] + before[..1]
+  patch = diff(agenda, before, after)
+  expect delta.report(agenda, patch) == "> [#0]: moved from 0 to 99999"
+  expect json.encode(Saved { patch }).size < 2_000
+  expect apply(agenda, before, reloaded(patch)) == after
 }

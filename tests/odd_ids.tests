@@ -1,0 +1,132 @@
+// `list_by_id` with unusual items, ids, formats and patches.
+
+import delta { Answer, Held, IdEdits, ItemsById, Job, Leaf, Optional, Record2, Record3 }
+import delta { apply, diff, invert, list_by_id, plain, report }
+import ./agendas { Task, TaskPatch, TasksPatch, agenda, listed, task }
+import ./laws { applied, check_laws, check_patch }
+
+type WordsPatch = ItemsById<u8, Text, Leaf<Text>>
+
+// A word's id is its first letter. Case is ignored, the formats hide everything, and all ids tie.
+fn words(take job: Job<List<Text>, WordsPatch>) -> Answer<List<Text>, WordsPatch> {
+  list_by_id(
+    job,
+    word => word[0].lower_ascii(),
+    (_, _) => false,
+    _ => "***",
+    word => delta.leaf(word, (a, b) => a.equals_no_case_ascii(b), _ => "***"),
+  )
+}
+
+test "the laws hold with a loose equality, and formats and an ordering that tell nothing apart" {
+  values: List<List<Text>> = [
+    [],
+    ["ant"],
+    ["ANT"],
+    ["ape", "bee"],
+    ["Bee", "ant"],
+    ["ant", "ape"],
+    ["Ant", "Ape"],
+  ]
+  check_laws(words, values, normalize: all => all.map(word => word.lower_ascii()))
+}
+
+test "reports follow the ordering that's given" {
+  patch = diff(agenda, listed([1, 2]), listed([2, 1], done: [1, 2]))
+  expect report<List<Task>, TasksPatch>(
+    job => list_by_id(job, item => item.id, (a, b) => a > b, id => "task {id}", task),
+    patch,
+  ).lines()
+    == [
+      "> [task 2]: moved from 1 to 0",
+      "~ [task 2].done: false -> true",
+      "~ [task 1].done: false -> true",
+    ]
+}
+
+pub type SlotsPatch = ItemsById<Int?, Int?, Optional<Int, Leaf<Int>>>
+
+// A number's id is its tens, and those under ten share the id of none.
+pub fn slots(take job: Job<List<Int?>, SlotsPatch>) -> Answer<List<Int?>, SlotsPatch> {
+  list_by_id(
+    job,
+    slot => if slot is some(n) and n >= 10 { some(n / 10) } else { none },
+    (a, b) => (a else 0) < (b else 0),
+    id => "#{id else 0}",
+    slot => delta.optional(slot, plain),
+  )
+}
+
+test "an item that's set to none isn't reported as removed" {
+  expect report(slots, diff(slots, [some(1)], [none])) == "~ [#0]: 1 -> none"
+  expect report(slots, diff(slots, [none], [])) == "- [#0] at 0: none"
+  check_laws(slots, [[], [none], [some(1)], [some(10), none], [none, none]])
+}
+
+type Host = (Int, Int)
+type HostsPatch = ItemsById<Int, Host, Record2<Leaf<Int>, Leaf<Int>>>
+
+// A host's id is its alias, or its address if that's 0.
+fn hosts(take job: Job<List<Host>, HostsPatch>) -> Answer<List<Host>, HostsPatch> {
+  list_by_id(
+    job,
+    host => if host.0 == 0 { host.1 } else { host.0 },
+    (a, b) => a < b,
+    id => "#{id}",
+    host => delta.record2(host, all => all, (a, b) => (a, b), "alias", plain, "address", plain),
+  )
+}
+
+test "an edit that would change its item's id is refused" {
+  patch = diff(hosts, [(7, 7)], [(7, 8)])
+  expect apply(hosts, [(0, 7)], patch) fails conflict
+    and "{conflict}" == "[#7]: expected #7, but found #8"
+}
+
+type Id = Int where 1 <= it <= 2
+type OrderStep = skip | keep | insert(Id) | remove(Id) | change(Id, Id)
+type Content = untouched | absent | added(Id) | removed(Id) | renumbered(Id, Id)
+
+fn by_hand(steps: List<OrderStep>?, contents: [Content; 2]) -> TasksPatch {
+  var edits = IdEdits<Int, Task, TaskPatch> { order: none, items: Map() }
+  if steps is some(all) {
+    edits.order = all.first_items(3).map(step => match step {
+      :skip => :keep(0)
+      :keep => :keep(1)
+      :insert(id) => :insert(id)
+      :remove(id) => :remove(id)
+      :change(before, after) => :change(Leaf<Int> { before, after })
+    })
+  }
+
+  for at, content in contents {
+    edits.items[at + 1] = match content {
+      :untouched => continue
+      :absent => :replaced(none, none)
+      :added(id) => :replaced(none, Held { item: listed([id])[0] })
+      :removed(id) => :replaced(Held { item: listed([id])[0] }, none)
+      :renumbered(before, after) => :changed((Leaf<Int> { before, after }, none, none))
+    }
+  }
+
+  :changed(edits)
+}
+
+test "a patch that no diff would make is refused, or else is reported and can be undone" (
+  steps: List<OrderStep>?,
+  contents: [Content; 2],
+) {
+  lists = [listed([]), listed([1]), listed([2]), listed([1, 2]), listed([2, 1]), listed([3, 1])]
+  patch = by_hand(steps, contents)
+  check_patch(agenda, patch, lists)
+}
+
+test "a patch whose halves disagree neither loses an item nor makes one up" {
+  expect apply(agenda, listed([1]), by_hand([:remove(1)], [:untouched, :untouched])) fails conflict
+    and "{conflict}" == "[#1]: expected nothing, but found a value"
+  expect apply(
+    agenda,
+    listed([1]),
+    by_hand([:keep, :insert(1)], [:untouched, :untouched]),
+  ) fails conflict and "{conflict}" == "[#1]: expected a value, but found nothing"
+}
