@@ -2,17 +2,20 @@
 // Each gets over ten times the time that it needs, and far less than it would if each level went
 // over all those below it.
 
-import delta { Answer, Entries, Items, Job, Leaf, OneOf3, Optional, Record2, Variant3 }
+import delta { Answer, Entries, Items, ItemsById, Job, Leaf, OneOf4, Optional, Record2, Variant4 }
 import delta { apply, compose, diff, invert, report }
 import tasks
 
 data Level { label: Text, below: Below = :next(none) }
-type Below = row(List<Level>) | table(Map<Text, Level>) | next(Level?)
 
-type LevelPatch = distinct Box<Record2<Leaf<Text>, Variant3<Below, Row, Table, Next>>>
+// Each later case takes more of the stack, so the one whose combinator takes the most is first.
+type Below = by_id(List<Level>) | row(List<Level>) | table(Map<Text, Level>) | next(Level?)
+
+type LevelPatch = distinct Box<Record2<Leaf<Text>, Variant4<Below, ById, Row, Table, Next>>>
 type Row = Items<Level, LevelPatch>
 type Table = Entries<Text, Level, LevelPatch>
 type Next = Optional<Level, LevelPatch>
+type ById = ItemsById<Bool, Level, LevelPatch>
 
 fn level(take job: Job<Level, LevelPatch>) -> Answer<Level, LevelPatch> {
   // allow(may-not-terminate): each call is about a smaller part of a value or a patch.
@@ -27,18 +30,28 @@ fn level(take job: Job<Level, LevelPatch>) -> Answer<Level, LevelPatch> {
       "label",
       delta.text,
       long_name,
-      cases => delta.variant3(
+      cases => delta.variant4(
         cases,
         value => match take value {
-          :row(items) => :first(items)
-          :table(entries) => :second(entries)
-          :next(next) => :third(next)
+          :by_id(items) => :first(items)
+          :row(items) => :second(items)
+          :table(entries) => :third(entries)
+          :next(next) => :fourth(next)
         },
-        (take held: OneOf3<List<Level>, Map<Text, Level>, Level?>) => match take held {
-          :first(items) => :row(items)
-          :second(entries) => :table(entries)
-          :third(next) => :next(next)
+        (take held: OneOf4<List<Level>, List<Level>, Map<Text, Level>, Level?>) => match take held {
+          :first(items) => :by_id(items)
+          :second(items) => :row(items)
+          :third(entries) => :table(entries)
+          :fourth(next) => :next(next)
         },
+        "by_id",
+        items => delta.list_by_id(
+          items,
+          item => item.label.is_empty(),
+          (a, b) => a < b,
+          id => "{id}",
+          level,
+        ),
         "row",
         items => delta.list(items, level),
         "table",
@@ -50,7 +63,8 @@ fn level(take job: Job<Level, LevelPatch>) -> Answer<Level, LevelPatch> {
   )
 }
 
-type Route = row | table | next
+// By the last route, every level's list repeats an id.
+type Route = row | table | next | by_id | repeated
 
 // A script isn't optimized, so its stack holds few levels. Long labels and names make up for that.
 const depth = 1_500
@@ -76,6 +90,8 @@ fn holding(route: Route, take inner: Level) -> Below {
       :table(entries)
     }
     :next => :next(inner)
+    :by_id => :by_id([inner])
+    :repeated => :by_id([Level { label: "twin" }, inner])
   }
 }
 
@@ -91,7 +107,9 @@ fn is_done_right(operation: Operation, route: Route) -> Bool {
       diff(level, before, restored) is none
     }
     :report_deepest => {
-      report(level, diff(level, before, tower(route, "a", "new"))).ends_with(`"old" -> "new"`)
+      patch = diff(level, before, tower(route, "a", "new"))
+      if route == :repeated { return delta.changes(level, patch).size == 1 }
+      report(level, patch).ends_with(`"old" -> "new"`)
     }
     :report_removal => report(level, diff(level, before, stump)).contains(`"old"`)
     :refuse => {
