@@ -1,6 +1,8 @@
-// A deployment tool previews a change to its configuration, and an editor undoes its edits.
+// A deployment tool previews a change to its configuration, an editor undoes its edits, and a
+// firewall's rules are followed by their ids.
 
-import delta { Answer, Empty, Entries, Items, Job, Leaf, OneOf2, Record2, Record3, Variant2 }
+import delta { Answer, Empty, Entries, Items, ItemsById, Job, Leaf, OneOf2 }
+import delta { Record2, Record3, Variant2 }
 
 data Service { image: Text, replicas: Int, storage: Storage = :memory }
 type Storage = memory | disk(gigabytes: Int)
@@ -123,7 +125,44 @@ fn write_book() {
   Console.print("\nAfter four edits and an undo:\n{editor.summary()}")
 }
 
+data Rule { id: Text, port: Int }
+type RulesPatch = ItemsById<Text, Rule, Record2<Leaf<Text>, Leaf<Int>>>
+
+fn firewall(take job: Job<List<Rule>, RulesPatch>) -> Answer<List<Rule>, RulesPatch> {
+  delta.list_by_id(
+    job,
+    rule => rule.id,
+    (a, b) => a < b,
+    id => id,
+    rule => delta.record2(
+      rule,
+      value => (value.id, value.port),
+      (id, port) => Rule { id, port },
+      "id",
+      delta.text,
+      "port",
+      delta.plain,
+    ),
+  )
+}
+
+fn guard_ports() {
+  ssh = Rule { id: "ssh", port: 22 }
+  web = Rule { id: "web", port: 80 }
+  mail = Rule { id: "mail", port: 25 }
+  rules: List<Rule> = [ssh, web, mail]
+
+  // Two people start from the same rules. One reorders them, and the other changes a port.
+  reorder = delta.diff(firewall, rules, [web, Rule { id: "dns", port: 53 }, ssh])
+  new_port = delta.diff(firewall, rules, [Rule { ..ssh, port: 2222 }, web, mail])
+
+  both = delta.compose(firewall, reorder, new_port)
+  Console.print("\nBoth changes to the firewall:\n{delta.report(firewall, both)}")
+  Console.print(delta.show(firewall, delta.apply(firewall, rules, both)))
+}
+
 fn main() {
   deploy()
   write_book()
+  guard_ports()
 }
