@@ -9,10 +9,16 @@ part of delta
 pub type ItemsById<K, T, P> = Choice<List<T>, IdEdits<K, T, P>>
 
 // `order` is none in a patch that only edits.
-pub data IdEdits<K: Key, T, P> { order: IdOrder<K>?, items: Entries<K, Held<T>, P> }
+pub data IdEdits<K: Key, T, P> { order: IdOrder<K>?, items: Map<K, IdChange<T, P>> }
 
-// Lets JSON tell an item that's none from one that's absent.
-pub data Held<T> { item: T }
+// What happens to the item with one id. Only a composed patch has `:replaced`, for an item that it
+// removes and adds again, or `:absent`, for one that it adds and removes again.
+pub type IdChange<T, P> =
+  | changed(P)
+  | added(T)
+  | removed(T)
+  | replaced(before: T, after: T)
+  | absent
 
 // Diffs a list by its items' ids, and finds the fewest moves. Items that are the same must have the
 // same id. Ids are told apart by `==`, and `comes_before` only sorts reports.
@@ -30,15 +36,39 @@ pub fn list_by_id<K: Key + Copy + Owned, T: Copy, P>(
     format_id,
     differ,
     ids: id => leaf(id, (a, b) => a == b, format_id),
-    entry: slot => optional(slot, held => held_item(held, differ)),
+    entry: slot => id_entry(slot, differ),
   )
 }
 
-fn held_item<T, P>(take job: Job<Held<T>, P>, differ: Differ<T, P>) -> Answer<Held<T>, P> {
-  convert(job, held => held.item, item => Held { item }, differ)
+type IdEntry<T, P> = Differ<T?, IdChange<T, P>>
+
+// An id holds an optional item. But JSON couldn't save an Optional if the items were optional too.
+fn id_entry<T, P>(
+  take job: Job<T?, IdChange<T, P>>,
+  differ: Differ<T, P>,
+) -> Answer<T?, IdChange<T, P>> {
+  convert_patch(job, as_optional, as_id_change, slot => optional(slot, differ))
 }
 
-type IdEntry<T, P> = Differ<Held<T>?, Optional<Held<T>, P>>
+fn as_optional<T, P>(take change: IdChange<T, P>) -> Optional<T, P> {
+  match take change {
+    :changed(inside) => :changed(inside)
+    :added(item) => :replaced(none, some(item))
+    :removed(item) => :replaced(some(item), none)
+    :replaced(before, after) => :replaced(some(before), some(after))
+    :absent => :replaced(none, none)
+  }
+}
+
+fn as_id_change<T, P>(take change: Optional<T, P>) -> IdChange<T, P> {
+  match take change {
+    :changed(inside) => :changed(inside)
+    :replaced(none, some(item)) => :added(item)
+    :replaced(some(item), none) => :removed(item)
+    :replaced(some(before), some(after)) => :replaced(before, after)
+    :replaced(none, none) => :absent
+  }
+}
 
 fn in_halves<K: Key + Copy + Owned, T: Copy, P>(
   take job: Job<List<T>, ItemsById<K, T, P>>,
@@ -69,14 +99,7 @@ fn in_halves<K: Key + Copy + Owned, T: Copy, P>(
     },
     on_same: (a, b) => are_same_items(differ, a, b),
     on_apply: (items, edits) => {
-      old_ids = items.map(id_of)
-      if first_repeat(old_ids) is some(id) {
-        fail id_conflict(format_id(id), "a unique id", "a repeated id")
-      }
-
-      patched = apply_entries(under_ids(items, id_of), edits.items, comes_before, format_id, entry)
-      new_ids = apply_order(ids, old_ids, edits.order)
-      in_order(new_ids, patched, id_of, format_id)
+      apply_by_id(items, edits.order, edits.items, id_of, comes_before, format_id, ids, entry)
     },
     on_invert: edits => IdEdits {
       order: invert_order(ids, edits.order),
@@ -86,6 +109,25 @@ fn in_halves<K: Key + Copy + Owned, T: Copy, P>(
     on_report: edits => report_by_id(edits, comes_before, format_id, entry),
     on_render: items => some(render_items(differ, items)),
   )
+}
+
+fn apply_by_id<K: Key + Copy + Owned, T, C>(
+  take items: List<T>,
+  take order: IdOrder<K>?,
+  take patch: Map<K, C>,
+  id_of: pure fn(T) -> K,
+  comes_before: pure fn(K, K) -> Bool,
+  format_id: pure fn(K) -> Text,
+  ids: Differ<K, Leaf<K>>,
+  entry: Differ<T?, C>,
+) -> List<T> fails Difference {
+  old_ids = items.map(id_of)
+  if first_repeat(old_ids) is some(id) {
+    fail id_conflict(format_id(id), "a unique id", "a repeated id")
+  }
+
+  patched = apply_entries(under_ids(items, id_of), patch, comes_before, format_id, entry)
+  in_order(apply_order(ids, old_ids, order), patched, id_of, format_id)
 }
 
 fn id_conflict(take id: Text, take expected: Text?, take found: Text?) -> Difference {
@@ -101,13 +143,10 @@ fn first_repeat<K: Key + Copy + Owned>(ids: [K]) -> K? {
   none
 }
 
-fn under_ids<K: Key + Copy + Owned, T>(
-  take items: List<T>,
-  id_of: pure fn(T) -> K,
-) -> Map<K, Held<T>> {
-  var held = Map<K, Held<T>>()
+fn under_ids<K: Key + Copy + Owned, T>(take items: List<T>, id_of: pure fn(T) -> K) -> Map<K, T> {
+  var held = Map<K, T>()
   held.reserve(items.size)
-  for item in take items { _ = held.put(id_of(item), Held { item }) }
+  for item in take items { _ = held.put(id_of(item), item) }
   held
 }
 
@@ -115,14 +154,13 @@ fn under_ids<K: Key + Copy + Owned, T>(
 // changed an id that's worked out from several fields. Its inverse couldn't find that item.
 fn in_order<K: Key + Copy + Owned, T>(
   ids: [K],
-  take held: Map<K, Held<T>>,
+  take held: Map<K, T>,
   id_of: pure fn(T) -> K,
   format_id: pure fn(K) -> Text,
 ) -> List<T> fails Difference {
   var items = List<T>(), unplaced = take held
   for id in ids {
-    Held { item } =
-      take unplaced.swap_remove(id) else fail id_conflict(format_id(id), "a value", none)
+    item = take unplaced.swap_remove(id) else fail id_conflict(format_id(id), "a value", none)
     if id_of(item) != id {
       fail id_conflict(format_id(id), format_id(id), format_id(id_of(item)))
     }
@@ -174,9 +212,9 @@ fn whereabouts<K: Key + Copy + Owned, T, P>(
   var known = Map<K, Whereabouts>()
   for id, change in edits.items {
     is_absent = if side == :before {
-      change is :replaced(none, _)
+      change is :added(_) | :absent
     } else {
-      change is :replaced(_, none)
+      change is :removed(_) | :absent
     }
 
     known[id] = if is_absent { :absent } else { :somewhere }

@@ -1,6 +1,6 @@
 // `list_by_id` with unusual items, ids, formats and patches.
 
-import delta { Answer, Held, IdEdits, ItemsById, Job, Leaf, Optional, Record2, Record3 }
+import delta { Answer, IdEdits, ItemsById, Job, Leaf, Optional, Record2, Record3 }
 import delta { apply, diff, invert, list_by_id, plain, report }
 import ./agendas { Task, TaskPatch, TasksPatch, agenda, listed, task }
 import ./laws { applied, check_laws, check_patch }
@@ -102,9 +102,9 @@ fn by_hand(steps: List<OrderStep>?, contents: [Content; 2]) -> TasksPatch {
   for at, content in contents {
     edits.items[at + 1] = match content {
       :untouched => continue
-      :absent => :replaced(none, none)
-      :added(id) => :replaced(none, Held { item: listed([id])[0] })
-      :removed(id) => :replaced(Held { item: listed([id])[0] }, none)
+      :absent => :absent
+      :added(id) => :added(listed([id])[0])
+      :removed(id) => :removed(listed([id])[0])
       :renumbered(before, after) => :changed((Leaf<Int> { before, after }, none, none))
     }
   }
