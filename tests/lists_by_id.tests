@@ -175,6 +175,24 @@ test "the order inside a removed item is part of what's expected" {
     and "{conflict}" == "sections[#2].sections[#8]: expected at 1, but found moved to 0"
 }
 
-test "any trees keep the laws" (a: Section, b: Section, c: Section) {
-  check_laws(section, [a, b, c, mirrored(a)])
+// With so few ids, trees share them and repeat them.
+type Few = Int where 0 <= it <= 2
+data Shoot { depth: Few, id: Few, is_titled: Bool }
+
+fn grow(edit tree: Section, shoot: Shoot, depth: Int) {
+  if depth > 0 and not tree.sections.is_empty() {
+    return grow(edit tree.sections[0], shoot, depth - 1)
+  }
+
+  tree.sections.push(Section { id: shoot.id, title: if shoot.is_titled { "Owl" } else { "" } })
+}
+
+test "trees keep the laws" (shoots: [[Shoot; 6]; 3]) {
+  trees = shoots.map(all => {
+    var tree = Section { id: 0 }
+    for shoot in all { grow(edit tree, shoot, shoot.depth) }
+    tree
+  })
+
+  check_laws(section, trees + [mirrored(trees[0])])
 }
