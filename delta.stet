@@ -15,7 +15,7 @@ part combinators/choices, combinators/variants, combinators/wide_variants
 part combinators/maps, combinators/lists, combinators/orders, combinators/lists_by_id
 part proofs/parts, proofs/moves, proofs/scripts
 part proofs/list_apply, proofs/list_compose, proofs/list_diff, proofs/list_laws
-part proofs/map_loops, proofs/map_laws
+part proofs/map_loops, proofs/map_laws, proofs/ids
 part proofs/loop_reports, proofs/panics
 
 // Diffs and patches values of type T. Its patches have the type P.

@@ -303,3 +303,16 @@ pub proof fn map_is_lawful(
 
   delta.by_key_is_lawful(entry, kind, comes_before, trial)
 }
+
+// This holds for any way to get an id, and whatever the differs of the ids and the items do.
+pub proof fn edits_follow_ids(
+  named: Kind,
+  comes_before: pure fn(Int, Int) -> Bool,
+  ids: Differ<Int, Leaf<Int>>,
+  entry: Differ<Value?, Optional<Value, Patch>>,
+  trial: delta.IdTrial,
+) {
+  claim delta.follows_ids(named, comes_before, ids, entry, trial)
+
+  delta.apply_follows_ids(named, comes_before, ids, entry, trial)
+}

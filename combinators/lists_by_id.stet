@@ -135,8 +135,14 @@ fn id_conflict(take id: Text, take expected: Text?, take found: Text?) -> Differ
 }
 
 fn first_repeat<K: Key + Copy + Owned>(ids: [K]) -> K? {
+  claim (result is none) == every j in 0..ids.size {
+    every i in 0..j { ids[i] != ids[j] }
+  }
+
   var seen = Set<K>()
-  for id in ids {
+  for at, id in ids {
+    invariant every key: K { seen.has(key) == ids[..at].has(key) }
+
     if not seen.add(id) { return some(id) }
   }
 
@@ -144,6 +150,12 @@ fn first_repeat<K: Key + Copy + Owned>(ids: [K]) -> K? {
 }
 
 fn under_ids<K: Key + Copy + Owned, T>(take items: List<T>, id_of: pure fn(T) -> K) -> Map<K, T> {
+  claim every id, item in result {
+    id_of(item) == id and any was in items { identical(was, item) }
+  }
+
+  claim every was in items { result.has(id_of(was)) }
+
   var held = Map<K, T>()
   held.reserve(items.size)
   for item in take items { _ = held.put(id_of(item), item) }
@@ -158,6 +170,13 @@ fn in_order<K: Key + Copy + Owned, T>(
   id_of: pure fn(T) -> K,
   format_id: pure fn(K) -> Text,
 ) -> List<T> fails Difference {
+  claim if succeeds { result.size == ids.size and result.size == held.size }
+  claim if succeeds {
+    every i in 0..result.size {
+      id_of(result[i]) == ids[i] and held.has(ids[i]) and identical(held[ids[i]], result[i])
+    }
+  }
+
   var items = List<T>(), unplaced = take held
   for id in ids {
     item = take unplaced.swap_remove(id) else fail id_conflict(format_id(id), "a value", none)

@@ -7,6 +7,9 @@ part of delta
 pub type IdOrder<K> = Items<K, Leaf<K>>
 
 fn diff_order<K: Key + Copy + Owned>(before: [K], after: [K]) -> IdOrder<K>? {
+  claim (result is none) == (before == after)
+  claim if result is some(order) { names_neighbors(order) }
+
   if before == after { return none }
 
   var steps = IdOrder<K>(), from = 0, to = 0
@@ -28,6 +31,10 @@ fn push_exchange<K: Copy + Owned>(edit steps: IdOrder<K>, leaving: [K], arriving
 
 // Only counts the ids that stay, unless they're beside one that leaves or arrives.
 fn only_neighbors<K: Copy>(steps: [ItemEdit<K, Leaf<K>>]) -> IdOrder<K> {
+  // No id leaves or arrives beside one that the patch doesn't name.
+  proved require every step in steps { step is not :keep(_) }
+  claim names_neighbors(result)
+
   var order = IdOrder<K>()
   for at, step in steps {
     is_needed = step.shifts()
@@ -37,6 +44,13 @@ fn only_neighbors<K: Copy>(steps: [ItemEdit<K, Leaf<K>>]) -> IdOrder<K> {
   }
 
   order
+}
+
+spec fn names_neighbors<K>(order: [ItemEdit<K, Leaf<K>>]) -> Bool {
+  every i in 1..order.size {
+    not (order[i - 1] is :keep(_) and order[i] is :insert(_) | :remove(_))
+      and not (order[i] is :keep(_) and order[i - 1] is :insert(_) | :remove(_))
+  }
 }
 
 fn ItemEdit.shifts(self) -> Bool { self is :insert(_) | :remove(_) }
