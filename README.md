@@ -42,8 +42,9 @@ fn main() {
 }
 ```
 
-[demo/main.stet](demo/main.stet) previews a deployment and keeps an editor's undo history, with a
-variant, a map, a list and a recursive type. Run it with `stet run demo/main.stet`.
+[demo/main.stet](demo/main.stet) previews a deployment, keeps an editor's undo history and reorders
+a firewall's rules, with a variant, a map, both kinds of list and a recursive type.
+Run it with `stet run demo/main.stet`.
 
 ## Operations
 Each takes the differ first. A patch is a `P?`, where none changes nothing. It's plain data, which
@@ -55,15 +56,16 @@ you can compare, match on, or save in a record that `is Json`, with [two limits]
 | `apply(differ, value, patch)` | The patched value. On unexpected content it fails with a `Conflict`, and your value is as it was |
 | `invert(differ, patch)` | The patch that undoes it |
 | `compose(differ, earlier, later)` | One patch for both. It fails with a `Conflict` if `later` can't follow `earlier` |
-| `report(differ, patch)` | A line for each change, marked `+`, `-` or `~` |
+| `report(differ, patch)` | A line for each change, marked `+`, `-`, `~` or, for a move, `>` |
 | `changes(differ, patch)` | The same as a list of `Change { path, before, after }`, for a layout of your own |
+| `report_lines(differ, patch)` | The same as a list of `Line { change, placement }`, which adds the positions in a [list by id](#lists-whose-items-have-ids) |
 | `show(differ, value)` | A value as a report would write it |
 
-Whatever your formats write, `report`, `show` and a printed `Change` or `Conflict` escape line breaks,
-other control characters and direction marks. The fields of a `Change` or a `Conflict` aren't escaped.
+Whatever your formats write, `report`, `show` and a printed `Line`, `Change` or `Conflict` escape
+line breaks, other control characters and direction marks. Their fields aren't escaped.
 
 A patch carries what it replaces or removes, and expects to find that. It expects nothing of the
-fields and keys that it leaves alone. A list's patch also expects the list's size.
+fields and keys that it leaves alone. A positional list's patch also expects the list's size.
 
 ## Combinators
 Each takes the job first. Where one needs a differ, pass a function's name, or a closure such as
@@ -80,6 +82,7 @@ Each takes the job first. Where one needs a differ, pass a function's name, or a
 | An optional | `optional(differ)` | `Optional<T, P>` |
 | A Map | `map(comes_before, format_key, differ)`, or `text_map(differ)` | `Entries<K, V, P>` |
 | A List | `list(differ)` | `Items<T, P>` |
+| A List whose items have ids | `list_by_id(id_of, comes_before, format_id, differ)` | `ItemsById<K, T, P>` |
 | A recursive type | `recursive(patch => patch.value, MyPatch, differ)` | `type MyPatch = distinct Box<…>` |
 | Anything that converts to one of those | `convert(apart, rebuild, differ)` | The differ's |
 | A patch type of your own | `convert_patch(unwrap, wrap, differ)` | Yours |
@@ -92,8 +95,8 @@ Each takes the job first. Where one needs a differ, pass a function's name, or a
   as the demo does.
 - **For more than six fields or cases,** group some in a tuple or a OneOf, and name the group `""`.
   They're then reported as if they weren't grouped.
-- **A list is diffed by position.** One run of added or removed items is found anywhere, but other
-  shifts show as changes to each item. If items have ids, a Map gives smaller patches.
+- **`list` diffs by position.** One run of added or removed items is found anywhere, but other
+  shifts show as changes to each item. If items have ids, use `list_by_id`.
 - **Cost.** The operations take their arguments, so one that you still use is copied once. In a
   recursive variant, write `match take` in `apart` and `rebuild`, so that each level isn't copied
   too. Diffing a list whose size has changed copies the items that it compares at the end. So if
@@ -102,13 +105,43 @@ Each takes the job first. Where one needs a differ, pass a function's name, or a
   program, a linked list of 50,000 fits, and so do lists or maps nested 15,000 deep. Under `stet run`
   or `stet test`, allow a fifth of that.
 
+## Lists whose items have ids
+```stet fragment
+fn agenda(take job: Job<List<Task>, AgendaPatch>) -> Answer<List<Task>, AgendaPatch> {
+  delta.list_by_id(job, item => item.id, (a, b) => a < b, id => "#{id}", task)
+}
+```
+Here `AgendaPatch` is `ItemsById<Int, Task, TaskPatch>`. Order is part of the value, and as few items
+as possible count as moved. From tasks [1, 2, 3, 4] to [4, 1, 5, 3] with task 4 done, the report is:
+```text
+- [#2] at 1: {id: 2, title: "b", done: false}
+> [#4]: moved from 3 to 0
+~ [#4].done: false -> true
++ [#5] at 2: {id: 5, title: "e", done: false}
+```
+- **An edit follows its id.** A patch that only edits applies whatever the list's order, size and
+  other items. A move carries no content, and keeps any edits made since.
+- **A patch that adds, removes or moves** also expects the list's size, and these ids at their old
+  positions: each that it removes or moves, and the staying ones beside where items leave or arrive.
+  An addition expects its id to be absent, and a removal expects the whole item.
+- **If either list repeats an id,** the patch replaces the list whole, and copies both to compare them.
+  Any other patch refuses a list that repeats an id.
+- **For a layout of your own,** use `report_lines`. A line's `placement` is `:added(at)`,
+  `:removed(at)`, `:moved(from, to)`, or none for an edit. `changes` has no numbers, and gives a move
+  as a change from `at 3` to `moved to 0`.
+- **Items that are the same must have the same id.** Ids are told apart by `==`, and the ordering only
+  sorts reports.
+- **An edit that would change its item's id is refused.** That takes an id that's worked out from
+  several fields, or a patch that's written by hand, as does the refusal of a patch whose order and
+  items disagree. A composed patch is only checked for these at its end, and not between its steps.
+
 ## Saving patches
 A patch carries values, so their types have to be ones that JSON can hold. And JSON has only one
 null, so the compiler refuses to save a patch in which one optional lies directly inside another.
 That's the patch of `optional` around `optional`, and of a map whose values are optional, such as
 `Map<Text, Int?>`, which has to tell a missing key from a none. To save one, put the inner optional
-in a record, as [tests/saving.tests](tests/saving.tests) does. A `List<Int?>` or an optional field
-needs nothing of the kind.
+in a record, as [tests/saving.tests](tests/saving.tests) does. A `List<Int?>` of either kind, or an
+optional field, needs nothing of the kind.
 
 Save a recursive type's patch with `json.encode_deep`. That fails with `TooDeep` if the patch reaches
 more than a few hundred levels into its value, such as the 300th item of a linked list.
@@ -136,6 +169,14 @@ which may be as loose as one that ignores case. They hold however little your fo
   can't overwrite content that it doesn't carry.
 - Each of those combinators and steps gives every diff a report that isn't empty, if its parts do.
 
+**Proved of `list_by_id`,** for calls that return. Its four laws are only tested.
+- When a patch that goes item by item is accepted, each item in the result is what that id's own
+  change makes of the item that had the id, or is that item as it was if the patch has no change for
+  it. So an edit never lands on an item with another id.
+- The order that a diff records never has an id leave or arrive beside an item that it only counts,
+  and doesn't name. That items then land between their neighbors is only tested.
+- The search for a repeated id finds one just if there is one.
+
 **Proved not to panic,** in [proofs/panics.stet](proofs/panics.stet), on any value and any patch:
 `leaf`, `empty`, `record1`, `record2`, `optional`, `variant2`, `convert_patch`, `list` and patching
 a map by key, of which the other combinators are made, and the operations that call a differ. That
@@ -149,7 +190,8 @@ items in a patch, which can only overflow if that has more than 2^31 edits.
 - They're checked with one type for the parts, and with Ints for keys, all formatted alike. The code
   is the same for every type.
 - A few functions only hand their arguments to proved ones, and that handing on is only tested. They
-  are `map`, `text_map`, `record4` to `record6` and `variant3` to `variant6`.
+  are `map`, `text_map`, `record4` to `record6` and `variant3` to `variant6`. So is the way that
+  `list_by_id` joins the steps that are proved of it.
 
 **Only tested:** whole differs; what a report says, and that a composed or inverted patch has one;
 that it keeps to one line for each change; that a list's unchanged end is found; time and memory;
@@ -160,6 +202,10 @@ that ignores case. They check list patches against a plain model, and generated 
 against snapshots, and follow the reports of diffs by hand to see that they give the patched value.
 One script runs a million entries through every operation, and another runs deep and bushy trees
 under limits on time and memory.
+
+The rest of `list_by_id` is only tested too, including that it doesn't panic. A slow model says which
+items move, what's reported, and what a patch accepts and gives, for every order of up to four items
+and for generated editing sessions. A script runs every operation on 100,000 items in six shuffles.
 
 **Checked as it runs:** a differ that returns the answer to another job panics. So does one whose
 functions disagree about whether two values differ, if that leaves a conflict with nothing to name.
