@@ -140,6 +140,7 @@ internal fn operations_never_panic(part: Part, a: Value, b: Value, earlier: Patc
   _ = laws.applied(part, a, earlier)
   _ = invert(part, earlier)
   _ = laws.composed(part, earlier, later)
+  _ = changes(part, earlier)
   _ = report(part, earlier)
   _ = show(part, a)
 }
