@@ -1,14 +1,13 @@
 # Notes
 
 ## Open questions
-- May an id be worked out from several fields, such as a name that falls back on an address? Then an
-  edit that kept one item's id could change another's. Here that edit is refused. But if a second
-  edit would change the id back, their composition is accepted, which falls short of rule 3.
-  Refusing it needs a composed patch to carry all of its steps. An id that's one field is safe.
+None.
 
 ## Rules that must always hold
 They take it that my own functions compare and rebuild faithfully, and that items which are the same
-have the same id. Rules 1 to 5 cover lists that are followed by id too, even if an id is repeated.
+have the same id. If a field can change while an id that's worked out from it stays the same, I must
+diff all of that id's fields as one leaf, which isn't a count. Rules 1 to 5 cover counts, and lists
+that are followed by id, even if an id is repeated.
 
 1. The difference of two values, applied to the first, gives me the second.
 2. A patch followed by its inverse gives me back what I had.
@@ -18,13 +17,15 @@ have the same id. Rules 1 to 5 cover lists that are followed by id too, even if 
 6. An edit never lands on an item with another id.
 7. An added or moved item lands between the neighbors that it had in the new list, or the patch is
    refused.
+8. A patch that adds or takes an amount changes the count by exactly that amount, or is refused. It
+   never leaves a negative count, and never crashes.
 
 ## Other rules
 - A Map's own equality decides which keys are the same, and `==` does for ids. An ordering only sorts.
 - "The same" means by the user's equality, so with one that ignores case, undo may not restore case.
 - A change composed with its undoing isn't none. It reports nothing, but still expects its old content.
-- A diff is refused by the value that it has already made. A composed patch that shifts a list's
-  items may not be.
+- A diff is refused by the value that it has already made, unless it only adds to counts or takes from
+  them. A composed patch that shifts a list's items may not be.
 - A conflict names only the first mismatch that's found. In a positional list, it gives the item's
   position before the patch, or for a composition, between the two patches.
 - A Map's order isn't part of its value. A patch keeps the order of the entries that stay, and adds
@@ -57,3 +58,15 @@ have the same id. Rules 1 to 5 cover lists that are followed by id too, even if 
   it's reported item by item.
 - A patch doesn't grow with the items that it leaves alone, and carries no content for one that only
   moves. Each operation takes at most a few seconds on 100,000 items, in an optimized program.
+
+## Counts
+- The patch between two counts adds their difference to whatever count it finds, each time that it's
+  applied. If either is negative, it's an ordinary replacement.
+- It's refused by a negative count, and by one that it would take below zero or past the largest Int.
+  The conflict gives the least or the greatest count that would do.
+- Composing adds the amounts, and the report gives the net amount, or no line for zero. By rule 3, the
+  count still has to be in range at each step, so taking 3 and then adding 5 is refused on 2.
+- Two amounts that no count could take in turn don't compose. The conflict gives the limit of each.
+- An amount that's composed with a replacement, in either order, is a replacement.
+- A patch that expects a whole value expects its counts exactly. Its conflicts and its report give
+  both numbers, so an item that's removed with 10 and added again with 7 is reported as `10 -> 7`.
