@@ -131,9 +131,11 @@ as possible count as moved. From tasks [1, 2, 3, 4] to [4, 1, 5, 3] with task 4 
   as a change from `at 3` to `moved to 0`.
 - **Items that are the same must have the same id.** Ids are told apart by `==`, and the ordering only
   sorts reports.
-- **An edit that would change its item's id is refused,** which can happen if an id is worked out from
-  several fields. So is a patch, written by hand, whose order and items disagree. A composed patch is
-  only checked for these two at its end, and not between its steps.
+- **If a field can change while an id that's worked out from it stays the same, diff all of that id's
+  fields as one leaf.** An example is a name that falls back on an address. Otherwise an edit that
+  kept one item's id could change another's, and a composed patch could accept what its steps refuse.
+- **An edit that would change its item's id is refused.** So is a patch, written by hand, whose order
+  and items disagree. A composed patch is only checked for these two at its end.
 
 ## Saving patches
 A patch carries values, so their types have to be ones that JSON can hold. And JSON has only one

@@ -22,6 +22,9 @@ pub type IdChange<T, P> =
 
 // Diffs a list by its items' ids, and finds the fewest moves. Items that are the same must have the
 // same id. Ids are told apart by `==`, and `comes_before` only sorts reports.
+//
+// If a field can change while an id that's worked out from it stays the same, `differ` has to diff
+// all of that id's fields as one leaf.
 pub fn list_by_id<K: Key + Copy + Owned, T: Copy, P>(
   take job: Job<List<T>, ItemsById<K, T, P>>,
   id_of: pure fn(T) -> K,
@@ -163,7 +166,7 @@ fn under_ids<K: Key + Copy + Owned, T>(take items: List<T>, id_of: pure fn(T) ->
 }
 
 // Puts the two halves together. They only disagree if a patch was written by hand, or an edit has
-// changed an id that's worked out from several fields. Its inverse couldn't find that item.
+// changed an id whose fields aren't diffed as one leaf. Its inverse couldn't find that item.
 fn in_order<K: Key + Copy + Owned, T>(
   ids: [K],
   take held: Map<K, T>,

@@ -67,10 +67,14 @@ type Host = (Int, Int)
 type HostsPatch = ItemsById<Int, Host, Record2<Leaf<Int>, Leaf<Int>>>
 
 // A host's id is its alias, or its address if that's 0.
+fn host_id(host: Host) -> Int {
+  if host.0 == 0 { host.1 } else { host.0 }
+}
+
 fn hosts(take job: Job<List<Host>, HostsPatch>) -> Answer<List<Host>, HostsPatch> {
   list_by_id(
     job,
-    host => if host.0 == 0 { host.1 } else { host.0 },
+    host_id,
     (a, b) => a < b,
     id => "#{id}",
     host => delta.record2(host, all => all, (a, b) => (a, b), "alias", plain, "address", plain),
@@ -81,6 +85,19 @@ test "an edit that would change its item's id is refused" {
   patch = diff(hosts, [(7, 7)], [(7, 8)])
   expect apply(hosts, [(0, 7)], patch) fails conflict
     and "{conflict}" == "[#7]: expected #7, but found #8"
+}
+
+type WholeHostsPatch = ItemsById<Int, Host, Leaf<Host>>
+
+fn whole_hosts(take job: Job<List<Host>, WholeHostsPatch>) -> Answer<List<Host>, WholeHostsPatch> {
+  list_by_id(job, host_id, (a, b) => a < b, id => "#{id}", plain)
+}
+
+test "if an id's fields are one leaf, an edit and its undoing refuse what they would in turn" {
+  patch = diff(whole_hosts, [(7, 7)], [(7, 8)])
+  both = delta.compose(whole_hosts, patch, invert(whole_hosts, patch))
+  expect applied(whole_hosts, [(0, 7)], both) is none
+  check_laws(whole_hosts, [[], [(7, 7)], [(7, 8)], [(0, 7)], [(0, 8)], [(0, 8), (7, 7)]])
 }
 
 type Id = Int where 1 <= it <= 2
