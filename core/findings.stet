@@ -5,8 +5,10 @@
 
 part of delta
 
+// A report words `:counted` as an amount, and a conflict as its two numbers.
 type Finding =
   | here(before: Text?, after: Text?)
+  | counted(before: Natural, after: Natural)
   | placed(Placement, before: Text?, after: Text?)
   | under(Step, first: Finding, rest: List<Finding>)
 
@@ -56,6 +58,9 @@ fn as_lines(take findings: List<Finding>) -> List<Line> {
     path.truncate(depth)
     match take finding {
       :here(before, after) => listed.push(Line { change: Change { path, before, after } })
+      :counted(before, after) => {
+        listed.push(Line { change: Change { path, before: "n", after: n_plus(after - before) } })
+      }
       :placed(placement, before, after) => {
         listed.push(Line { change: Change { path, before, after }, placement })
       }
@@ -68,6 +73,10 @@ fn as_lines(take findings: List<Finding>) -> List<Line> {
   }
 
   listed
+}
+
+fn n_plus(amount: Int) -> Text {
+  if amount < 0 { "n - {-amount}" } else { "n + {amount}" }
 }
 
 fn wait_in_order(edit waiting: List<(Size, Finding)>, depth: Size, take findings: List<Finding>) {
@@ -93,6 +102,9 @@ fn first_difference(take findings: List<Finding>) -> Difference {
     match take finding {
       :here(before, after) | :placed(_, before, after) => {
         return Difference { steps_outward: steps.reversed(), before, after }
+      }
+      :counted(before, after) => {
+        return Difference { steps_outward: steps.reversed(), before: "{before}", after: "{after}" }
       }
       :under(step, first, _) => {
         steps.push(step)

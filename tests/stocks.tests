@@ -1,0 +1,36 @@
+// Parts whose stock is a count, for the tests of `count`.
+
+import delta { Answer, Count, Differ, ItemsById, Job, Leaf, Record2 }
+
+pub data Part { name: Text = "bolt", stock: Int }
+
+pub type PartPatch = Record2<Leaf<Text>, Count>
+pub type ShelfPatch = ItemsById<Text, Part, PartPatch>
+
+pub fn stocked(take job: Job<Part, PartPatch>) -> Answer<Part, PartPatch> {
+  delta.record2(
+    job,
+    value => (value.name, value.stock),
+    (name, stock) => Part { name, stock },
+    "name",
+    delta.text,
+    "stock",
+    delta.count,
+  )
+}
+
+pub fn shelf(take job: Job<List<Part>, ShelfPatch>) -> Answer<List<Part>, ShelfPatch> {
+  delta.list_by_id(job, item => item.name, (a, b) => a < b, name => name, stocked)
+}
+
+pub fn bolts(stock: Int) -> Part { Part { stock } }
+
+pub fn restock(before: Int, after: Int) -> PartPatch? {
+  delta.diff(stocked, bolts(before), bolts(after))
+}
+
+// The conflict that a patch meets on a value, as it's printed.
+pub fn refusal<T: Copy, P: Copy>(differ: Differ<T, P>, value: T, patch: P?) -> Text {
+  _ = delta.apply(differ, value, patch) catch conflict { return "{conflict}" }
+  "accepted"
+}
