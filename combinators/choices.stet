@@ -87,7 +87,9 @@ fn choice<T, P>(
       }
     },
     on_report: patch => match take patch {
-      :replaced(before, after) => take compare(before, after, on_diff, on_report, on_render) else []
+      :replaced(before, after) => {
+        all_exact(take compare(before, after, on_diff, on_report, on_render) else [])
+      }
       :changed(change) => on_report(change)
     },
     on_render: value => take on_render(value) else :written("none"),

@@ -25,7 +25,7 @@ pub fn list<T: Copy, P>(
     on_apply: (items, edits) => apply_items(differ, items, edits),
     on_invert: edits => invert_items(differ, edits),
     on_compose: (earlier, later) => compose_items(differ, earlier, later),
-    on_report: edits => report_items(differ, simplify_items(differ, edits)),
+    on_report: edits => report_items(differ, edits),
     on_render: items => render_items(differ, items),
   )
 }
@@ -278,40 +278,70 @@ fn next_edit<T, P>(
   }
 }
 
-// Replaces each run of removals and insertions with the diff of their items, since a composed patch
+// How far a report has got through the list before the patch, and the list after it.
+type Indexes { before: Int = 0, after: Int = 0 }
+
+fn Indexes.past<T, P>(self, step: ItemEdit<T, P>) -> Indexes {
+  var next = self
+  advance(edit next.before, step.size_before())
+  advance(edit next.after, step.size_after())
+  next
+}
+
+// Reports each run of removals and insertions as the diff of their items, since a composed patch
 // may put back what it took out.
-fn simplify_items<T: Copy, P>(differ: Differ<T, P>, take edits: Items<T, P>) -> Items<T, P> {
-  var simple = Items<T, P>(), removed = List<T>(), inserted = List<T>()
+fn report_items<T: Copy, P>(differ: Differ<T, P>, take edits: Items<T, P>) -> List<Finding> {
+  var findings = List<Finding>(), at = Indexes {}
+  var run_start = at, removed = List<T>(), inserted = List<T>()
   for step in take edits {
+    next = at.past(step)
     match take step {
       :remove(item) => removed.push(item)
       :insert(item) => inserted.push(item)
       other => {
-        simple.append(diff_items(differ, replace(edit removed, []), replace(edit inserted, [])))
-        simple.push(other)
+        findings.append(
+          report_run(differ, run_start, replace(edit removed, []), replace(edit inserted, []))
+        )
+        findings.append(report_edit(differ, at, other))
+        run_start = next
       }
     }
+
+    at = next
   }
 
-  simple.append(diff_items(differ, removed, inserted))
-  simple
+  findings.append(report_run(differ, run_start, removed, inserted))
+  findings
 }
 
-fn report_items<T, P>(differ: Differ<T, P>, take edits: Items<T, P>) -> List<Finding> {
-  var findings = List<Finding>(), old_index = 0, new_index = 0
-  for step in take edits {
-    place = Step.index(if step is :remove(_) { old_index } else { new_index })
-    advance(edit old_index, step.size_before())
-    advance(edit new_index, step.size_after())
-    findings.append(all_under(place, match take step {
-      :keep(_) => []
-      :insert(item) => [:here(none, render(differ, item).as_text())]
-      :remove(item) => [:here(render(differ, item).as_text(), none)]
-      :change(change) => all_held(report_change(differ, change))
-    }))
+fn report_run<T: Copy, P>(
+  differ: Differ<T, P>,
+  start: Indexes,
+  take removed: List<T>,
+  take inserted: List<T>,
+) -> List<Finding> {
+  var findings = List<Finding>(), at = start
+  for step in take diff_items(differ, removed, inserted) {
+    next = at.past(step)
+    findings.append(report_edit(differ, at, step))
+    at = next
   }
 
-  findings
+  all_exact(findings)
+}
+
+fn report_edit<T, P>(
+  differ: Differ<T, P>,
+  at: Indexes,
+  take step: ItemEdit<T, P>,
+) -> List<Finding> {
+  place = Step.index(if step is :remove(_) { at.before } else { at.after })
+  all_under(place, match take step {
+    :keep(_) => []
+    :insert(item) => [:here(none, render(differ, item).as_text())]
+    :remove(item) => [:here(render(differ, item).as_text(), none)]
+    :change(change) => all_held(report_change(differ, change))
+  })
 }
 
 // This stands alone so that `list_never_panics` can allow its overflow and nothing else.

@@ -34,6 +34,30 @@ fn all_held(take findings: List<Finding>) -> List<Finding> {
   held
 }
 
+// For the differences between two whole values. A patch that carries those expects their counts
+// exactly, so it's reported by their numbers, and not as an amount that any count could take.
+fn all_exact(take findings: List<Finding>) -> List<Finding> {
+  claim result.size == findings.size
+
+  var exact = take findings
+  for edit finding in exact { make_exact(edit finding) }
+  exact
+}
+
+fn make_exact(edit finding: Finding) {
+  claim terminates
+
+  // allow(deep-input): the differs that made the finding recursed at least as deep.
+  match edit finding {
+    :here(_, _) | :placed(_, _, _) => {}
+    :counted(before, after) => finding = :here("{before}", "{after}")
+    :under(_, first, rest) => {
+      make_exact(edit first)
+      for edit other in rest { make_exact(edit other) }
+    }
+  }
+}
+
 spec fn weight(finding: Finding) -> Int {
   claim result > 0
 

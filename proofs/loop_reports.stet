@@ -15,23 +15,6 @@ spec fn is_reported(part: Part, step: Edit) -> Bool {
   }
 }
 
-proof fn report_so_far(part: Part, edits: List<Edit>, n: Int) {
-  require 0 <= n <= edits.size, report_items<Value, Patch>.given(part, edits).reaches(n)
-  claim (every i in 0..n { not is_reported(part, edits[i]) })
-    or report_items<Value, Patch>.given(part, edits).after(n).findings.size > 0
-
-  if n > 0 { report_so_far(part, edits, n - 1) }
-}
-
-proof fn reports_edits(part: Part, edits: List<Edit>) {
-  claim if report_items(part, edits) returns listed
-      and (any step in edits { is_reported(part, step) }) {
-    listed.size > 0
-  }
-
-  if report_items(part, edits) returns _ { report_so_far(part, edits, edits.size) }
-}
-
 spec fn growth(edits: [Edit]) -> Int { items_left(edits) - items_met(edits) }
 
 proof fn run_leaves_size(part: Part, script: [Move], items: [Value]) {
@@ -58,77 +41,60 @@ proof fn diff_grows(part: Part, kind: Kind, a: List<Value>, b: List<Value>) {
   }
 }
 
-proof fn simplify_keeps_growth(part: Part, kind: Kind, edits: List<Edit>, n: Int) {
-  require is_sound(part, kind),
-    0 <= n <= edits.size,
-    simplify_items<Value, Patch>.given(part, edits).reaches(n)
-  claim growth(simplify_items<Value, Patch>.given(part, edits).after(n).simple)
-      + simplify_items<Value, Patch>.given(part, edits).after(n).inserted.size
-      - simplify_items<Value, Patch>.given(part, edits).after(n).removed.size
-    == growth(edits[..n])
-
-  if n == 0 { return }
-  simplify_keeps_growth(part, kind, edits, n - 1)
-  diff_grows(
-    part,
-    kind,
-    simplify_items<Value, Patch>.given(part, edits).after(n - 1).removed,
-    simplify_items<Value, Patch>.given(part, edits).after(n - 1).inserted,
-  )
-}
-
-proof fn simplify_adds_change(part: Part, edits: List<Edit>, at: Int) {
-  require 0 <= at < edits.size,
-    edits[at] is :change(_),
-    simplify_items<Value, Patch>.given(part, edits).reaches(at + 1)
-
-  spec simple = simplify_items<Value, Patch>.given(part, edits).after(at).simple
-  spec removed = simplify_items<Value, Patch>.given(part, edits).after(at).removed
-  spec inserted = simplify_items<Value, Patch>.given(part, edits).after(at).inserted
-  claim simplify_items<Value, Patch>.given(part, edits).after(at + 1).simple
-    == simple + diff_items(part, removed, inserted) + [edits[at]]
-}
-
-proof fn simplify_keeps_change(part: Part, edits: List<Edit>, at: Int, n: Int) {
-  require 0 <= at < n <= edits.size,
-    edits[at] is :change(_),
-    simplify_items<Value, Patch>.given(part, edits).reaches(n)
-
-  spec simple = simplify_items<Value, Patch>.given(part, edits).after(n).simple
-  claim simple.has(edits[at])
-
-  if n - 1 > at {
-    simplify_keeps_change(part, edits, at, n - 1)
-  } else {
-    simplify_adds_change(part, edits, at)
-  }
-}
-
-proof fn simplify_hides_nothing(part: Part, kind: Kind, edits: List<Edit>) {
-  require is_sound(part, kind)
-  claim if simplify_items(part, edits) returns simple { growth(simple) == growth(edits) }
-  claim if simplify_items(part, edits) returns simple {
-    every step in edits { step is not :change(_) or simple.has(step) }
-  }
-
-  if simplify_items(part, edits) returns simple {
-    simplify_keeps_growth(part, kind, edits, edits.size)
-    diff_grows(
-      part,
-      kind,
-      simplify_items<Value, Patch>.given(part, edits).after(edits.size).removed,
-      simplify_items<Value, Patch>.given(part, edits).after(edits.size).inserted,
-    )
-    prove every at in 0..edits.size {
-      if edits[at] is :change(_) { simple.has(edits[at]) }
-    } by {
-      simplify_keeps_change(part, edits, at, edits.size)
-    }
-  }
-}
-
 proof fn growth_is_reported(part: Part, edits: [Edit]) {
   claim growth(edits) == 0 or any step in edits { is_reported(part, step) }
+}
+
+proof fn run_so_far(part: Part, at: Indexes, removed: List<Value>, inserted: List<Value>, n: Int) {
+  require 0 <= n, report_run<Value, Patch>.given(part, at, removed, inserted).reaches(n)
+  claim if diff_items(part, removed, inserted) returns edits and n <= edits.size {
+    (every i in 0..n { not is_reported(part, edits[i]) })
+      or report_run<Value, Patch>.given(part, at, removed, inserted).after(n).findings.size > 0
+  }
+
+  if n > 0 { run_so_far(part, at, removed, inserted, n - 1) }
+}
+
+proof fn reports_run(
+  part: Part,
+  kind: Kind,
+  at: Indexes,
+  removed: List<Value>,
+  inserted: List<Value>,
+) {
+  require is_sound(part, kind)
+  claim if report_run(part, at, removed, inserted) returns listed {
+    removed.size == inserted.size or listed.size > 0
+  }
+
+  if report_run(part, at, removed, inserted) returns _
+      and diff_items(part, removed, inserted) returns edits {
+    diff_grows(part, kind, removed, inserted)
+    growth_is_reported(part, edits)
+    run_so_far(part, at, removed, inserted, edits.size)
+  }
+}
+
+// Until something is reported, the run that's waiting holds all that the list has grown by.
+proof fn report_so_far(part: Part, kind: Kind, edits: List<Edit>, n: Int) {
+  require is_sound(part, kind)
+  require 0 <= n <= edits.size, report_items<Value, Patch>.given(part, edits).reaches(n)
+
+  spec findings = report_items<Value, Patch>.given(part, edits).after(n).findings
+  spec run_start = report_items<Value, Patch>.given(part, edits).after(n).run_start
+  spec removed = report_items<Value, Patch>.given(part, edits).after(n).removed
+  spec inserted = report_items<Value, Patch>.given(part, edits).after(n).inserted
+  claim findings.size > 0 or inserted.size - removed.size == growth(edits[..n])
+  claim findings.size > 0 or every i in 0..n {
+    edits[i] is not :change(_) or not is_reported(part, edits[i])
+  }
+
+  claim if report_run(part, run_start, removed, inserted) returns listed {
+    removed.size == inserted.size or listed.size > 0
+  }
+
+  if n > 0 { report_so_far(part, kind, edits, n - 1) }
+  reports_run(part, kind, run_start, removed, inserted)
 }
 
 // The diff of two lists of one size only changes items, and each change is a part's diff.
@@ -142,12 +108,10 @@ internal proof fn list_reports(part: Part, kind: Kind, a: List<Value>, b: List<V
   require is_sound(part, kind), laws.reports_all(part)
   claim laws.reports<List<Value>, List<Edit>>(job => list(job, part), a, b)
 
-  if diff_items(part, a, b) returns edits and simplify_items(part, edits) returns simple {
+  if diff_items(part, a, b) returns edits and report_items(part, edits) returns _ {
     diff_follows_model(part, a, b)
     diff_grows(part, kind, a, b)
-    simplify_hides_nothing(part, kind, edits)
-    growth_is_reported(part, simple)
-    reports_edits(part, simple)
+    report_so_far(part, kind, edits, edits.size)
     if a.size == b.size and edits.find_where(step => step is not :keep(_)) is some(at) {
       change_is_reported(part, edits, a, b, at)
     }
