@@ -6,12 +6,13 @@
 import delta { Differ, apply, changes, compose, diff, invert }
 
 // Each patch is also tried on values that it wasn't made for, and composed with patches that don't
-// follow it.
+// follow it. A diff has to refuse the value that it made, unless it `has_counts` to count twice.
 pub fn check_laws<T: Copy + Equal + Owned, P: Copy + Equal>(
   differ: Differ<T, P>,
   values: [T],
   moves_items: Bool = false,
   normalize: pure fn(T) -> T = as_it_is,
+  has_counts: Bool = false,
 ) {
   var patches = List<P?>()
   for before in values {
@@ -19,7 +20,7 @@ pub fn check_laws<T: Copy + Equal + Owned, P: Copy + Equal>(
       patch = diff(differ, before, after)
       expect applied(differ, before, patch).map(normalize) == some(normalize(after))
       expect (patch is none) == (normalize(before) == normalize(after))
-      expect patch is none or applied(differ, after, patch) is none
+      expect has_counts or patch is none or applied(differ, after, patch) is none
       check_alignment(differ, before, after, is_same: patch is none)
       patches.push_unique(patch)
     }
