@@ -5,6 +5,7 @@ import delta { apply, diff, empty, float, list, optional, plain, record1, record
 import json { Json }
 import ./agendas { Task, Tasks, agenda, listed }
 import ./odd_ids { slots }
+import ./stocks { Part, bolts, refusal, restock, shelf, stocked }
 
 data Saved<P: Json> is Json { patch: P? }
 
@@ -96,4 +97,33 @@ test "one move among 100,000 items is one line, and a small patch" {
   expect delta.report(agenda, patch) == "> [#0]: moved from 0 to 99999"
   expect json.encode(Saved { patch }).size < 2_000
   expect apply(agenda, before, reloaded(patch)) == after
+}
+
+test "two sales that are composed do the same once they're read back" {
+  both = reloaded(delta.compose(stocked, restock(10, 7), restock(10, 8)))
+  expect delta.report(stocked, both) == "~ stock: n -> n - 5"
+  expect apply(stocked, bolts(10), both) == bolts(5)
+  expect refusal(stocked, bolts(4), both) == "stock: expected at least 5, but found 4"
+}
+
+test "the patches of counts read back, to the last digit" (a: List<Part>, b: List<Part>) {
+  check_saved(shelf, a, b)
+  check_saved(delta.count, Int.max_value(), 1)
+  check_saved(delta.count, Int.min_value(), Int.max_value())
+}
+
+test "a saved amount keeps what it needs between its steps" {
+  saved = `{"patch":{"changed":{"before":3,"after":5,"lowest":0,"highest":5}}}`
+  patch = json.decode<Saved<delta.Count>>(saved).patch
+  expect apply(delta.count, 20, patch) == 22
+  expect refusal(delta.count, 2, patch) == "expected at least 3, but found 2"
+}
+
+test "a saved amount whose limits would let a count out of range doesn't load" {
+  amount = each(
+    `{"before":10,"after":7,"lowest":10,"highest":10}`,
+    `{"before":7,"after":10,"lowest":7,"highest":7}`,
+    `{"before":0,"after":-3,"lowest":-3,"highest":0}`,
+  )
+  expect json.decode<Saved<delta.Count>>(`{"patch":{"changed":` + amount + "}}") fails _
 }
