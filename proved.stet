@@ -7,7 +7,7 @@ import ./delta { Empty, Entries, Items, Leaf, OneOf2, Optional, Record2, Variant
 import ./laws { Kind, Part, Patch, Trial, Value }
 import ./laws { answers, applied, end_alike, is_lawful, passes, same_items, use_equality, use_laws }
 
-part proofs/wide_records, proofs/wide_variants, proofs/reports
+part proofs/counts, proofs/wide_records, proofs/wide_variants, proofs/reports
 
 // The harm of a missed conflict is that content is overwritten and lost. Then two different values
 // would be patched to the same one.

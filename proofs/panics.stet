@@ -31,6 +31,13 @@ internal fn leaf_never_panics(
   leaf(job, equal, format)
 }
 
+internal fn count_never_panics(take job: Job<Int, Count>) -> Answer<Int, Count> {
+  claim never panics
+  claim answers_job(job, result)
+
+  count(job)
+}
+
 internal fn record2_never_panics(
   take job: Job<Value, Record2<Patch, Patch>>,
   apart: pure fn(take Value) -> (Value, Value),

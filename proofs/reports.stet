@@ -21,6 +21,8 @@ pub proof fn leaf_reports(
   claim reports<Value, Leaf<Value>>(job => delta.leaf(job, equal, format), a, b)
 }
 
+pub proof fn count_reports(a: Int, b: Int) { claim reports(count, a, b) }
+
 pub proof fn empty_reports() { claim reports(delta.empty, (), ()) }
 
 pub proof fn record1_reports(
