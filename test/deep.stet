@@ -95,7 +95,13 @@ fn holding(route: Route, take inner: Level) -> Below {
   }
 }
 
-type Operation = undo | report_deepest | report_removal | refuse | refuse_to_compose
+type Operation =
+  | undo
+  | report_deepest
+  | report_removal
+  | report_replacement
+  | refuse
+  | refuse_to_compose
 
 fn is_done_right(operation: Operation, route: Route) -> Bool {
   before = tower(route, "a", "old")
@@ -112,6 +118,10 @@ fn is_done_right(operation: Operation, route: Route) -> Bool {
       report(level, patch).ends_with(`"old" -> "new"`)
     }
     :report_removal => report(level, diff(level, before, stump)).contains(`"old"`)
+    :report_replacement => {
+      addition = diff(level, stump, tower(route, "a", "new"))
+      report(level, compose(level, diff(level, before, stump), addition)).contains(`"new"`)
+    }
     :refuse => {
       removal = diff(level, before, Level { label: before.label })
       _ = apply(level, tower(route, "b", "new"), removal) catch _ { return true }

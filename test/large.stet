@@ -1,4 +1,4 @@
-// Runs every operation on a wide map, a long list and a deep chain.
+// Runs every operation on a wide map, a long list, a list of counts and a deep chain.
 
 import delta { Answer, Differ, Entries, Items, Job, Leaf, Optional, Record2 }
 import delta { apply, changes, compose, diff, invert, plain }
@@ -18,6 +18,12 @@ type LinesPatch = Items<Text, Leaf<Text>>
 
 fn lines(take job: Job<List<Text>, LinesPatch>) -> Answer<List<Text>, LinesPatch> {
   delta.list(job, delta.text)
+}
+
+type StocksPatch = Items<Int, delta.Count>
+
+fn stocks(take job: Job<List<Int>, StocksPatch>) -> Answer<List<Int>, StocksPatch> {
+  delta.list(job, delta.count)
 }
 
 data Link { value: Int, next: Link? }
@@ -85,6 +91,16 @@ fn main() {
   var longer = copy text
   longer.insert(width / 2, "new")
   check("list", lines, text, longer, text.reversed(), changed: 1)
+
+  stock = List.filled_by(width, at => at)
+  check(
+    "stocks",
+    stocks,
+    stock,
+    stock.reversed(),
+    stock.map(n => Int.max_value() - n),
+    changed: width,
+  )
 
   check("chain", link, chain(1), chain(2), chain(3), changed: depth)
 }
