@@ -65,7 +65,8 @@ Whatever your formats write, `report`, `show` and a printed `Line`, `Change` or 
 line breaks, other control characters and direction marks. Their fields aren't escaped.
 
 A patch carries what it replaces or removes, and expects to find that. It expects nothing of the
-fields and keys that it leaves alone. A positional list's patch also expects the list's size.
+fields and keys that it leaves alone. A positional list's patch also expects the list's size, and a
+count's expects only a count that it can change.
 
 ## Combinators
 Each takes the job first. Where one needs a differ, pass a function's name, or a closure such as
@@ -75,6 +76,7 @@ Each takes the job first. Where one needs a differ, pass a function's name, or a
 |-|-|-|
 | Any leaf | `leaf(equal, format)` | `Leaf<T>` |
 | Common leaves | `plain` (Int, Bool, simple variants), `text`, `float` | `Leaf<T>` |
+| An Int that goes up and down by an [amount](#counts) | `count` | `Count` |
 | A record | `record2(apart, rebuild, name, differ, name, differ)`, up to `record6` | `Record2<P1, P2>` |
 | A record of one field | `record1(apart, rebuild, name, differ)` | The field's |
 | A variant | `variant2(apart, rebuild, name, differ, name, differ)`, up to `variant6` | `Variant2<T, P1, P2>` |
@@ -105,6 +107,25 @@ Each takes the job first. Where one needs a differ, pass a function's name, or a
   program, a linked list of 50,000 fits, and so do lists or maps nested 15,000 deep. Under `stet run`
   or `stet test`, allow a fifth of that.
 
+## Counts
+Use `delta.count` in place of `delta.plain` for an Int such as a stock level. Two tills each see 10
+bolts, and one sells 3 and the other 2. Both patches apply, in either order, and the stock ends at 5:
+```text
+~ stock: n -> n - 3
+~ stock: n -> n - 2
+```
+- **The patch adds its amount to whatever count it finds.** Applied twice, it counts twice.
+- **It's refused** by a negative count, or one that it would take below zero or past the largest Int.
+  The conflict reads `stock: expected at least 3, but found 2`.
+- **Composing adds the amounts,** and still refuses what either step would. Taking 3 and then adding 5
+  is reported as `n -> n + 2`, but needs at least 3. If no count could take both, composing fails.
+- **The diff to or from a negative number is an ordinary replacement,** such as `~ stock: 2 -> -1`.
+- **A whole value's counts are exact.** Removing an item with 10 is refused if it has 7. Removing it
+  and adding it again with 7 is reported as `10 -> 7`.
+- **A patch can make any count,** so your `rebuild` has to accept one up to the largest Int.
+- **The patch** is `:replaced(before, after)` or `:changed(adjustment)`, whose amount is
+  `after - before`. A diff keeps the two counts, so patches of the same amount needn't be `==`.
+
 ## Lists whose items have ids
 ```stet fragment
 fn agenda(take job: Job<List<Task>, AgendaPatch>) -> Answer<List<Task>, AgendaPatch> {
@@ -132,8 +153,9 @@ as possible count as moved. From tasks [1, 2, 3, 4] to [4, 1, 5, 3] with task 4 
 - **Items that are the same must have the same id.** Ids are told apart by `==`, and the ordering only
   sorts reports.
 - **If a field can change while an id that's worked out from it stays the same, diff all of that id's
-  fields as one leaf.** An example is a name that falls back on an address. Otherwise an edit that
-  kept one item's id could change another's, and a composed patch could accept what its steps refuse.
+  fields as one leaf,** and not with `count`. An example is a name that falls back on an address.
+  Otherwise an edit that kept one item's id could change another's, and a composed patch could accept
+  what its steps refuse.
 - **An edit that would change its item's id is refused.** So is a patch, written by hand, whose order
   and items disagree. A composed patch is only checked for these two at its end.
 
@@ -160,6 +182,10 @@ which may be as loose as one that ignores case. They hold however little your fo
 **Proved,** in [proved.stet](proved.stet) and proofs/, for calls that return:
 - `leaf` (given any equivalence), `plain`, `text`, `float` and `empty` keep the laws. A `leaf` or
   `plain` patch accepts just the values that are equal to the one that it replaces.
+- `count` keeps the laws. Its diff adds the difference to every count that stays in range, and refuses
+  any other number, or if either end is negative, replaces just the number that it was made from. Any
+  amount, even one that's composed or loaded, changes a count by exactly that much or is refused,
+  and never leaves a negative one.
 - `list`, `optional`, `record1` to `record3`, `variant2`, `convert`, `convert_patch` and `recursive`
   keep the laws, given faithful functions and any differs for their parts that do. That covers
   patches that no diff would make. `list` also assumes that the calls of its items' differ return.
@@ -180,8 +206,8 @@ which may be as loose as one that ignores case. They hold however little your fo
 - The search for a repeated id finds one just if there is one.
 
 **Proved not to panic,** in [proofs/panics.stet](proofs/panics.stet), on any value and any patch:
-`leaf`, `empty`, `record1`, `record2`, `optional`, `variant2`, `convert_patch`, `list` and patching
-a map by key, of which the other combinators are made, and the operations that call a differ. That
+`leaf`, `count`, `empty`, `record1`, `record2`, `optional`, `variant2`, `convert_patch`, `list` and
+patching a map by key, of which the others are made, and the operations that call a differ. That
 assumes that the parts' differs answer the jobs that they're given and report their diffs, as each
 of these is proved to, and that your own functions return. For `list`, it leaves out counting the
 items in a patch, which can only overflow if that has more than 2^31 edits.
@@ -203,7 +229,8 @@ every pair of patches among a few values, also with a format that hides everythi
 that ignores case. They check list patches against a plain model, and generated editing sessions
 against snapshots, and follow the reports of diffs by hand to see that they give the patched value.
 One script runs a million entries through every operation, and another runs deep and bushy trees
-under limits on time and memory.
+under limits on time and memory. Counts are checked against a model that takes a composed patch's
+steps one at a time, near zero, near the largest Int and halfway between.
 
 The rest of `list_by_id` is only tested too, including that it doesn't panic. A slow model says which
 items move, what's reported, and what a patch accepts and gives, for every order of up to four items

@@ -2,8 +2,8 @@
 
 part of delta
 
-// The patch for an optional or a variant. It either replaces the whole value, and expects all of
-// it, or changes what's inside a case that stays the same.
+// The patch for an optional, a variant or a count. It either replaces the whole value, and expects
+// all of it, or changes what's inside a case that stays the same.
 pub type Choice<T, P> = replaced(before: T, after: T) | changed(P)
 
 pub type Optional<T, P> = Choice<T?, P>

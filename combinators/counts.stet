@@ -3,7 +3,7 @@
 
 part of delta
 
-// A change to or from a negative number is `:replaced`.
+// Each negative number is a case of its own, so a change to or from one is `:replaced`.
 pub type Count = Choice<Int, Adjustment>
 
 pub type Natural = Int where 0 <= it

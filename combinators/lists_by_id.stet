@@ -24,7 +24,7 @@ pub type IdChange<T, P> =
 // same id. Ids are told apart by `==`, and `comes_before` only sorts reports.
 //
 // If a field can change while an id that's worked out from it stays the same, `differ` has to diff
-// all of that id's fields as one leaf.
+// all of that id's fields as one leaf, and not with `count`.
 pub fn list_by_id<K: Key + Copy + Owned, T: Copy, P>(
   take job: Job<List<T>, ItemsById<K, T, P>>,
   id_of: pure fn(T) -> K,
