@@ -174,7 +174,7 @@ more than a few hundred levels into its value, such as the 300th item of a linke
 There are four laws, which [laws.stet](laws.stet) states. In each, "the same" is by your equality,
 which may be as loose as one that ignores case. They hold however little your formats show.
 1. Only values that are the same have no diff, and a diff applied to the first gives the second.
-   The quicker comparison that `list` makes of its items never takes different ones to be the same.
+   The quick comparison that lists make of their items never takes different ones to be the same.
 2. A patch treats values that are the same alike.
 3. An inverse undoes its patch.
 4. A composed patch gives the same result or refusal as its two patches in turn.
@@ -188,38 +188,39 @@ which may be as loose as one that ignores case. They hold however little your fo
   and never leaves a negative one.
 - `list`, `optional`, `record1` to `record3`, `variant2`, `convert`, `convert_patch` and `recursive`
   keep the laws, given faithful functions and any differs for their parts that do. That covers
-  patches that no diff would make. `list` also assumes that the calls of its items' differ return.
-- Patching a map a key at a time keeps the laws, with any ordering, if the differ of what each key
-  holds does. For `map`, that differ is `optional`.
-- Adding a field to a record of three to five keeps the laws, and so does adding a case to a variant.
-  That's how `record4` to `record6` and `variant3` to `variant6` are built.
-- With a differ that keeps the laws, no patch takes two different values to the same one, so it
-  can't overwrite content that it doesn't carry.
+  even patches that no diff would make. For `list`, the items' differ has to return from every call.
+- On the same terms, so do the steps that other combinators are built from: patching a map a key at
+  a time, with any ordering (`map` and `text_map`), adding a field to a record (`record4` to `record6`),
+  and adding a case to a variant (`variant3` to `variant6`). For that last step, the quick comparison
+  in law 1 is only tested.
+- With a differ that keeps the laws, no patch takes two different values to the same one. So a patch
+  never loses content that its inverse couldn't bring back.
 - Each of those combinators and steps gives every diff a report that isn't empty, if its parts do.
 
 **Proved of `list_by_id`,** for calls that return. Its four laws are only tested.
-- When a patch that goes item by item is accepted, each item in the result is what that id's own
-  change makes of the item that had the id, or is that item as it was if the patch has no change for
-  it. So an edit never lands on an item with another id.
-- The order that a diff records never has an id leave or arrive beside an item that it only counts,
-  and doesn't name. That items then land between their neighbors is only tested.
-- The search for a repeated id finds one just if there is one.
+- An edit never lands on an item with another id. Unless the list is replaced whole, each item in the
+  result is as it was, or is what the change for its own id made. That an edit leaves its item's id
+  alone is checked on every `apply`. That no item goes missing is only tested.
+- A diff names the items on either side of each place where one leaves or arrives. That an added or
+  moved item then lands between its neighbors is only tested.
+- The search for a repeated id finds one just if there is one. Refusing that list is only tested.
 
 **Proved not to panic,** in [proofs/panics.stet](proofs/panics.stet), on any value and any patch:
-`leaf`, `count`, `empty`, `record1`, `record2`, `optional`, `variant2`, `convert_patch`, `list` and
-patching a map by key, of which the others are made, and the operations that call a differ. That
-assumes that the parts' differs answer the jobs that they're given and report their diffs, as each
-of these is proved to, and that your own functions return. For `list`, it leaves out counting the
-items in a patch, which can only overflow if that has more than 2^31 edits.
+`leaf`, `count`, `empty`, `record1`, `record2`, `optional`, `variant2`, `convert_patch`, `list`,
+patching a map by key, and the operations. The other combinators are built on these, but that they
+don't panic is only tested. The proof assumes that your own functions return, and that the parts'
+differs answer their jobs and report their diffs, as each of these is proved to. It leaves out running
+out of stack, and an overflow in a `list` patch of more than 2^31 edits.
 
 **Where the proofs stop:**
 - Each is about one combinator or one step, with parts that it knows nothing of but the laws. So a
   whole differ isn't proved, recursive or not, and nor is that it ends, or fits in the stack.
-- They're checked with one type for the parts, and with Ints for keys, all formatted alike. The code
-  is the same for every type.
-- A few functions only hand their arguments to proved ones, and that handing on is only tested. They
-  are `map`, `text_map`, `record4` to `record6` and `variant3` to `variant6`. So is the way that
-  `list_by_id` joins the steps that are proved of it.
+- The laws don't say that a diff applies to any value but the one that it was made from. So it's only
+  tested that two tills' sales both apply to a count that's inside a record, a list or a map, and that
+  edits to different fields or keys don't conflict.
+- The proofs use one type for the parts, and Ints for keys, all formatted alike. The code is the same
+  for every type.
+- Where only a combinator's steps are proved, the code that calls those steps is only tested.
 
 **Only tested:** whole differs; what a report says, and that a composed or inverted patch has one;
 that it keeps to one line for each change; that a list's unchanged end is found; time and memory;
@@ -232,9 +233,9 @@ One script runs a million entries through every operation, and another runs deep
 under limits on time and memory. Counts are checked against a model that takes a composed patch's
 steps one at a time, near zero, near the largest Int and halfway between.
 
-The rest of `list_by_id` is only tested too, including that it doesn't panic. A slow model says which
-items move, what's reported, and what a patch accepts and gives, for every order of up to four items
-and for generated editing sessions. A script runs every operation on 100,000 items in six shuffles.
+The rest of `list_by_id` is only tested too. A slow model says which items move, what's reported, and
+what a patch accepts and gives, for every order of up to four items and for generated editing
+sessions. A script runs every operation on 100,000 items in six shuffles.
 
 **Checked as it runs:** a differ that returns the answer to another job panics. So does one whose
 functions disagree about whether two values differ, if that leaves a conflict with nothing to name.
