@@ -1,5 +1,5 @@
 import delta { Change, apply, changes, compose, count, diff, invert, report, show }
-import ./stocks { Part, bolts, refusal, restock, shelf, stocked }
+import ./stocks { Part, ShelfPatch, bolts, refusal, restock, shelf, stocked }
 
 const largest = Int.max_value()
 
@@ -105,4 +105,17 @@ test "a count is shown as a plain number, and its change is listed with an n" {
   expect show(stocked, bolts(1234)) == `{name: "bolt", stock: 1234}`
   expect changes(stocked, restock(largest, 0))
     == [Change { path: [:field("stock")], before: "n", after: "n - {largest}" }]
+}
+
+fn sale_of(name: Str) -> ShelfPatch? {
+  diff(shelf, [Part { name, stock: 100 }], [Part { name, stock: 99 }])
+}
+
+test "a sale can follow an addition, unless the list can't have its part" {
+  parts = ["p0", "p1", "p2"].map(name => Part { name, stock: 100 })
+  day = compose(shelf, diff(shelf, parts[..2], parts), sale_of("p0"))
+  expect report(shelf, compose(shelf, day, sale_of("p2"))).lines()
+    == ["~ [p0].stock: n -> n - 1", `+ [p2] at 2: {name: "p2", stock: 99}`]
+  expect compose(shelf, day, sale_of("p7")) fails conflict
+    and "{conflict}" == "[p7]: expected a value, but found nothing"
 }
