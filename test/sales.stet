@@ -1,10 +1,9 @@
-// Composes a day's sales of 100,000 parts, one at a time. A script isn't optimized, and the limit
-// on a day is still far less than if each sale went over all those before it.
+// Composes a day's sales of up to 100,000 parts, one at a time. A script isn't optimized, and the
+// limit on a day is still far less than if each sale went over all those before it.
 
 import delta { Answer, Count, ItemsById, Job, Leaf, Record2, apply, compose, diff, report_lines }
+import random
 import tasks
-
-const size = 100_000
 
 data Part { name: Text, stock: Int = 100 }
 type ShelfPatch = ItemsById<Text, Part, Record2<Leaf<Text>, Count>>
@@ -27,7 +26,7 @@ fn shelf(take job: Job<List<Part>, ShelfPatch>) -> Answer<List<Part>, ShelfPatch
   )
 }
 
-fn opening() -> List<Part> { List.filled_by(size, at => Part { name: "p{at}" }) }
+fn opening(size: Int) -> List<Part> { List.filled_by(size, at => Part { name: "p{at}" }) }
 
 // The parts as they are now, and one patch for all that has happened to them.
 data Day { parts: List<Part>, patch: ShelfPatch? = none }
@@ -46,13 +45,51 @@ fn Day.rearrange(edit self, change: fn(edit List<Part>)) {
   @record(diff(shelf, before, @parts))
 }
 
-fn Day.is_right(self) -> Bool { apply(shelf, opening(), @patch) == @parts }
-
-fn sells_after_an_addition(rounds: Int) -> Bool {
-  var day = Day { parts: opening() }
+fn sells_after_an_addition(size: Int, rounds: Int) -> Bool {
+  var day = Day { parts: opening(size) }
   day.rearrange(parts => parts.push(Part { name: "new" }))
   for sale in 0..rounds * size { day.sell(sale % size) }
-  day.is_right() and report_lines(shelf, day.patch).size == size + 1
+  apply(shelf, opening(size), day.patch) == day.parts
+    and report_lines(shelf, day.patch).size == size + 1
+}
+
+type Event = comes | goes | moves | comes_and_goes | goes_and_returns
+
+fn Day.undergo(edit self, event: Event, edit rng: random.Rng) {
+  from = rng.below(@parts.size)
+  to = rng.below(@parts.size)
+  was = @parts[from]
+  new = Part { name: "new {rng.below(1 << 60)}" }
+  match event {
+    :comes => @rearrange(parts => parts.insert(to, new))
+    :goes => @rearrange(parts => { _ = parts.remove(from) })
+    :moves => @rearrange(parts => {
+      _ = parts.remove(from)
+      parts.insert(to, was)
+    })
+    :comes_and_goes => {
+      @rearrange(parts => parts.insert(to, new))
+      @rearrange(parts => { _ = parts.remove(to) })
+    }
+    :goes_and_returns => {
+      @rearrange(parts => { _ = parts.remove(from) })
+      @rearrange(parts => parts.insert(to, was))
+    }
+  }
+}
+
+// The events come in any order, among sales of any parts. Then every part is sold twice more, which
+// leaves the patch with no room for another id.
+fn sells_among(events: [Event], size: Int, seed: Int) -> Bool {
+  var day = Day { parts: opening(size) }, rng = random.new(seed), shuffled = copy events
+  rng.shuffle(edit shuffled)
+  for event in shuffled {
+    for _ in 0..size / events.size { day.sell(rng.below(day.parts.size)) }
+    day.undergo(event, edit rng)
+  }
+
+  for sale in 0..2 * day.parts.size { day.sell(sale % day.parts.size) }
+  apply(shelf, opening(size), day.patch) == day.parts
 }
 
 fn passes(name: Str, work: concurrent fn() -> Bool fails delta.Conflict) -> Bool {
@@ -71,7 +108,14 @@ fn passes(name: Str, work: concurrent fn() -> Bool fails delta.Conflict) -> Bool
 fn main() -> u8 {
   var code: u8 = 0
   for rounds in 1..=2 {
-    if not passes("{rounds} of each part", () => sells_after_an_addition(rounds)) { code = 1 }
+    if not passes("{rounds} of each", () => sells_after_an_addition(100_000, rounds)) { code = 1 }
+  }
+
+  busy = [Event.comes] + List.filled(10, Event.goes) + List.filled(10, Event.moves)
+  if not passes("a busy day", () => sells_among(busy, 100_000, seed: 0)) { code = 1 }
+
+  for seed, event in Event.all {
+    if not passes("a part {event}", () => sells_among([event; 3], 50_000, seed)) { code = 1 }
   }
 
   code
