@@ -58,6 +58,7 @@ that are followed by id, even if an id is repeated.
   it's reported item by item.
 - A patch doesn't grow with the items that it leaves alone, and carries no content for one that only
   moves. Each operation takes at most a few seconds on 100,000 items, in an optimized program.
+  So does composing an edit or two for each of them in turn, even if a few come, go or move meanwhile.
 
 ## Counts
 - The patch between two counts adds their difference to whatever count it finds, each time that it's

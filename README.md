@@ -145,6 +145,12 @@ as possible count as moved. From tasks [1, 2, 3, 4] to [4, 1, 5, 3] with task 4 
 - **A patch that adds, removes or moves** also expects the list's size, and these ids at their old
   positions: each that it removes or moves, and the staying ones beside where items leave or arrive.
   An addition expects its id to be absent, and a removal expects the whole item.
+- **Composing a long run of edits in turn is quick,** even if a few items come, go or move among them.
+  100,000 sales take well under a second in an optimized program. But each patch that adds, removes or
+  moves costs as much as all that's been composed so far, and each edit can cost as much as all the
+  additions, removals and moves so far. So a long run of those takes the square of its length, which
+  is about 1 s for 5,000 additions. To avoid that, compose neighboring patches in pairs, then pairs of
+  those, and so on.
 - **If either list repeats an id,** the patch replaces the list whole, and copies both to compare them.
   Any other patch refuses a list that repeats an id.
 - **For a layout of your own,** use `report_lines`. A line's `placement` is `:added(at)`,
@@ -235,7 +241,8 @@ steps one at a time, near zero, near the largest Int and halfway between.
 
 The rest of `list_by_id` is only tested too. A slow model says which items move, what's reported, and
 what a patch accepts and gives, for every order of up to four items and for generated editing
-sessions. A script runs every operation on 100,000 items in six shuffles.
+sessions. A script runs every operation on 100,000 items in six shuffles. Another composes days of
+up to 300,000 sales, during which parts come, go and move, under a limit on time.
 
 **Checked as it runs:** a differ that returns the answer to another job panics. So does one whose
 functions disagree about whether two values differ, if that leaves a conflict with nothing to name.

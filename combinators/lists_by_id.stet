@@ -204,9 +204,10 @@ fn compose_by_id<K: Key + Copy + Owned, T, P>(
   ids: Differ<K, Leaf<K>>,
   entry: IdEntry<T, P>,
 ) -> IdEdits<K, T, P> fails Difference {
-  if earlier.order is none and later.order is none {
+  only_edits = later.order is none and later.items.all((_, change) => change is :changed(_))
+  if only_edits and surely_has_room(earlier, later.items) {
     return IdEdits {
-      order: none,
+      order: earlier.order,
       items: compose_entries(earlier.items, later.items, format_id, entry),
     }
   }
@@ -220,7 +221,42 @@ fn compose_by_id<K: Key + Copy + Owned, T, P>(
   // for.
   expect_whereabouts(left, wanted, format_id)
   if order is some(steps) { expect_room(left, wanted, only_counted(steps), format_id) }
-  IdEdits { order, items }
+  IdEdits { order, items: if only_edits { absent_first(items) } else { items } }
+}
+
+// Whether edits to these ids would pass `expect_room`. A long run of edits asks this for each one,
+// so it mustn't go through the earlier patch's items. It counts those that take no room instead.
+fn surely_has_room<K: Key + Copy + Owned, T, P>(
+  earlier: IdEdits<K, T, P>,
+  edited: Map<K, IdChange<T, P>>,
+) -> Bool {
+  order = earlier.order else return true
+  named = earlier.items.size + edited.count((id, _) => not earlier.items.has(id))
+  excess = named - only_counted(order)
+  if excess <= 0 { return true }
+
+  var placed_or_gone = Set<K>()
+  for step in order {
+    if id_after(step) is some(id) and (earlier.items.has(id) or edited.has(id)) {
+      placed_or_gone.add(id)
+    } else if step is :remove(id) and earlier.items.get(id) is some(:removed(_)) {
+      placed_or_gone.add(id)
+    }
+  }
+
+  for id, change in earlier.items {
+    if change is not :absent { break }
+    placed_or_gone.add(id)
+  }
+
+  excess <= placed_or_gone.size
+}
+
+// No order names an id that came and went, so `surely_has_room` only finds those that are first.
+fn absent_first<K: Key, T, P>(take items: Map<K, IdChange<T, P>>) -> Map<K, IdChange<T, P>> {
+  var pairs = items.into_list()
+  pairs.sort_by(pair => pair.1 is not :absent)
+  Map.of_pairs(pairs)
 }
 
 type Side = before | after
