@@ -19,6 +19,7 @@ that are followed by id, even if an id is repeated.
    refused.
 8. A patch that adds or takes an amount changes the count by exactly that amount, or is refused. It
    never leaves a negative count, and never crashes.
+9. What a conflict says that it expected and found is true, at the place that it names.
 
 ## Other rules
 - A Map's own equality decides which keys are the same, and `==` does for ids. An ordering only sorts.
@@ -28,7 +29,9 @@ that are followed by id, even if an id is repeated.
   them. A composed patch that shifts a list's items may not be.
 - A conflict names only the first mismatch that's found. In a positional list, it gives the item's
   position before the patch, or for a composition, between the two patches.
-- A Map's order isn't part of its value. A patch keeps the order of the entries that stay, and adds
+- If a patch expects a whole positional list, at any depth, and meets one of another size, the conflict
+  gives the two sizes, even if some of their items differ too.
+ part of its value. A patch keeps the order of the entries that stay, and adds
   new ones last, in key order. So undoing a removal puts that key last.
 - A positional list's report gives a removed item's old position, and any other item's new one.
 - `+` and `-` at an index or a key mean that the item or the key comes or goes. One that stays, and is
@@ -52,6 +55,14 @@ that are followed by id, even if an id is repeated.
 - A patch that adds, removes or moves expects the list's size, and these ids at their old positions:
   each that it removes or moves, and the staying ones on either side of where items leave or arrive.
 - A conflict about one item has its id in the path. Items are checked first, then size, then positions.
+- A list's own patch that finds another id in a position gives both ids, as in `[a]: expected a at 0,
+  but found c at 0`. A patch that expects the whole list names an item that's out of place, with both
+  of its positions, as in `[c]: expected c at 2, but found c at 0`. Composing words them the same way.
+- Two patches don't compose if they name more ids than the list between them has items. The conflict
+  names one only if a patch rules it out, and otherwise reads `expected at most 3 ids, but found 4 in
+  the two patches`.
+- If an edit would change an id, or a hand-written patch's order and items disagree, the conflict is
+  about the list that the patch would have made.
 - If either list repeats an id, and they differ, the patch replaces the list whole, expects all of the
   old one, and is reported as one `~` line. Any other patch refuses a repeated id, and names it.
 - A patch that's composed with a whole replacement is one too. If neither of its ends repeats an id,

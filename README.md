@@ -235,6 +235,7 @@ doesn't mention; that a refusal leaves your value alone; and saving patches as J
 every pair of patches among a few values, also with a format that hides everything and an equality
 that ignores case. They check list patches against a plain model, and generated editing sessions
 against snapshots, and follow the reports of diffs by hand to see that they give the patched value.
+They follow each conflict's path too, in nested lists and maps, to see that both of its sides are true.
 One script runs a million entries through every operation, and another runs deep and bushy trees
 under limits on time and memory. Counts are checked against a model that takes a composed patch's
 steps one at a time, near zero, near the largest Int and halfway between.

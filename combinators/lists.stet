@@ -75,11 +75,13 @@ fn push_edit<T, P>(edit edits: Items<T, P>, take step: ItemEdit<T, P>) {
 
 fn expect_size<T, P>(edits: [ItemEdit<T, P>], found: Int) fails Difference {
   expected = edits.sum(step => Int(step.size_before()))
-  if expected != found {
-    fail Difference {
-      before: expected.with_noun("item", "items"),
-      after: found.with_noun("item", "items"),
-    }
+  if expected != found { fail size_conflict(expected, found) }
+}
+
+fn size_conflict(expected: Int, found: Int) -> Difference {
+  Difference {
+    before: expected.with_noun("item", "items"),
+    after: found.with_noun("item", "items"),
   }
 }
 
@@ -311,7 +313,7 @@ fn report_items<T: Copy, P>(differ: Differ<T, P>, take edits: Items<T, P>) -> Li
   }
 
   findings.append(report_run(differ, run_start, removed, inserted))
-  findings
+  with_sizes(at.before, at.after, findings)
 }
 
 fn report_run<T: Copy, P>(

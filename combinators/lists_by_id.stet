@@ -126,16 +126,20 @@ fn apply_by_id<K: Key + Copy + Owned, T, C>(
 ) -> List<T> fails Difference {
   old_ids = items.map(id_of)
   if first_repeat(old_ids) is some(id) {
+    // A patch leaves no id repeated, but it may not leave this one at all.
     fail id_conflict(format_id(id), "a unique id", "a repeated id")
+      .swapping_to("a repeated id", "no repeat")
   }
 
   patched = apply_entries(under_ids(items, id_of), patch, comes_before, format_id, entry)
-  in_order(apply_order(ids, old_ids, order), patched, id_of, format_id)
+  in_order(apply_order(ids, old_ids, order, format_id), patched, id_of, format_id)
 }
 
 fn id_conflict(take id: Text, take expected: Text?, take found: Text?) -> Difference {
   Difference { steps_outward: [:key(id)], before: expected, after: found }
 }
+
+fn id_at(id: Str, at: Int) -> Text { "{id} at {at}" }
 
 fn first_repeat<K: Key + Copy + Owned>(ids: [K]) -> K? {
   claim (result is none) == every j in 0..ids.size {
@@ -304,7 +308,7 @@ fn Whereabouts.as_text(self, id: Str) -> Text? {
   match self {
     :absent => none
     :somewhere => "a value"
-    :at(at) => "{id} at {at}"
+    :at(at) => id_at(id, at)
   }
 }
 
@@ -318,14 +322,42 @@ fn expect_room<K: Key>(
   var used = 0
   for id, found in left {
     if found is not :somewhere or wanted.get(id) is some(:at(_)) { continue }
-    if used >= counted { fail id_conflict(format_id(id), none, "a value") }
+    if used >= counted { fail no_room(id, left, wanted, counted, format_id) }
     used += 1
   }
 
   for id, expected in wanted {
     if expected is not :somewhere or left.has(id) { continue }
-    if used >= counted { fail id_conflict(format_id(id), "a value", none) }
+    if used >= counted { fail no_room(id, left, wanted, counted, format_id) }
     used += 1
+  }
+}
+
+// The id that's left over is only to blame if one patch names all of the list's items without it.
+// Otherwise it could be any of the others that isn't there.
+fn no_room<K: Key>(
+  extra: K,
+  left: Map<K, Whereabouts>,
+  wanted: Map<K, Whereabouts>,
+  counted: Int,
+  format_id: pure fn(K) -> Text,
+) -> Difference {
+  size = counted
+    + left.count((_, found) => found is :at(_))
+    + wanted.count((id, expected) => expected is :at(_) and left.get(id) is not some(:at(_)))
+  if not wanted.has(extra) and wanted.count((_, expected) => expected is not :absent) == size {
+    return id_conflict(format_id(extra), none, "a value")
+  }
+
+  present = left.count((_, found) => found is not :absent)
+  if not left.has(extra) and present == size {
+    return id_conflict(format_id(extra), "a value", none)
+  }
+
+  named = present + wanted.count((id, expected) => expected is not :absent and not left.has(id))
+  Difference {
+    before: "at most {size.with_noun("id", "ids")}",
+    after: "{named} in the two patches",
   }
 }
 
@@ -339,7 +371,7 @@ fn report_by_id<K: Key + Copy + Owned, T, P>(
   for (id, change) in take edits.items.into_list() { each_id[id] = report_change(entry, change) }
   if edits.order is some(order) {
     for id, placement in placements_in(order) {
-      add_placement(edit each_id.get_or_insert(id, []), placement)
+      add_placement(edit each_id.get_or_insert(id, []), placement, () => format_id(id))
     }
   }
 
@@ -352,9 +384,9 @@ fn report_by_id<K: Key + Copy + Owned, T, P>(
 }
 
 // A move has its own line, and an addition or a removal is the line that shows its item.
-fn add_placement(edit findings: List<Finding>, placement: Placement) {
+fn add_placement(edit findings: List<Finding>, placement: Placement, name: pure fn() -> Text) {
   if placement is :moved(from, to) {
-    findings.insert(0, :placed(placement, "at {from}", "moved to {to}"))
+    findings.insert(0, :moved(name(), from, to))
   } else if findings is [:here(before, after)] {
     findings = [:placed(placement, before, after)]
   }

@@ -88,10 +88,35 @@ fn longest_rise(values: [Int]) -> List<Int> {
   rise
 }
 
-fn apply_order<K>(ids: Differ<K, Leaf<K>>, take before: List<K>, take order: IdOrder<K>?) -> List<K>
-    fails Difference {
+fn apply_order<K: Key + Copy + Owned>(
+  ids: Differ<K, Leaf<K>>,
+  take before: List<K>,
+  take order: IdOrder<K>?,
+  format_id: pure fn(K) -> Text,
+) -> List<K> fails Difference {
   steps = take order else return before
-  apply_items(ids, before, steps) catch e { fail e.under_expected_id() }
+  expect_positions(steps, before, format_id)
+  apply_items(ids, before, steps)
+}
+
+fn expect_positions<K: Key + Copy + Owned>(
+  order: [ItemEdit<K, Leaf<K>>],
+  found: [K],
+  format_id: pure fn(K) -> Text,
+) fails Difference {
+  expect_size(order, found.size)
+
+  var at = 0
+  for step in order {
+    if id_before(step) is some(id) and id != found[at] {
+      // If it's swapped, then `found` is a whole list that a later patch expects.
+      name = format_id(id)
+      fail id_conflict(name, id_at(name, at), id_at(format_id(found[at]), at))
+        .swapping_to(found.find(id).map(other => id_at(name, other)), id_at(name, at))
+    }
+
+    at += step.size_before()
+  }
 }
 
 fn invert_order<K>(ids: Differ<K, Leaf<K>>, take order: IdOrder<K>?) -> IdOrder<K>? {
@@ -111,7 +136,7 @@ fn compose_orders<K>(
 // Makes a conflict at a position into one about the id that should be there.
 fn Difference.under_expected_id(take self) -> Difference {
   if @steps_outward is [:index(at)] and @before is some(expected) and @after is some(found) {
-    return id_conflict(expected, "{expected} at {at}", "{found} at {at}")
+    return id_conflict(expected, id_at(expected, at), id_at(found, at))
   }
 
   self

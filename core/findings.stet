@@ -7,10 +7,15 @@ part of delta
 
 // A conflict words `:counted` as its two numbers. A report words it as an amount, unless it's under
 // a step that `is_exact`.
+//
+// `:resized` holds the first finding of a positional list whose size changes. A conflict gives the
+// two sizes instead, since the list's positions don't mean the same on both sides.
 type Finding =
   | here(before: Text?, after: Text?)
   | counted(before: Natural, after: Natural)
   | placed(Placement, before: Text?, after: Text?)
+  | moved(id: Text, from: Int, to: Int)
+  | resized(before: Int, after: Int, first: Finding, is_exact: Bool)
   | under(Step, first: Finding, rest: List<Finding>, is_exact: Bool)
 
 fn all_under(take step: Step, take findings: List<Finding>) -> List<Finding> {
@@ -18,6 +23,16 @@ fn all_under(take step: Step, take findings: List<Finding>) -> List<Finding> {
   var rest = take findings
   first = rest.remove(0)
   [:under(step, first, rest, false)]
+}
+
+fn with_sizes(before: Int, after: Int, take findings: List<Finding>) -> List<Finding> {
+  claim result.size == findings.size
+
+  if findings.is_empty() or before == after { return findings }
+  var all = take findings
+  first = all.remove(0)
+  all.insert(0, :resized(before, after, first, false))
+  all
 }
 
 // Does for a report what `Difference.held` does for a conflict.
@@ -44,6 +59,7 @@ fn all_exact(take findings: List<Finding>) -> List<Finding> {
   for finding in take findings {
     exact.push(match take finding {
       :counted(before, after) => :here("{before}", "{after}")
+      :resized(before, after, first, _) => :resized(before, after, first, true)
       :under(step, first, rest, _) => :under(step, first, rest, true)
       other => other
     })
@@ -55,8 +71,11 @@ fn all_exact(take findings: List<Finding>) -> List<Finding> {
 spec fn weight(finding: Finding) -> Int {
   claim result > 0
 
-  :under(_, first, rest, _) = finding else return 1
-  1 + weight(first) + rest.sum(each => weight(each))
+  match finding {
+    :resized(_, _, first, _) => 1 + weight(first)
+    :under(_, first, rest, _) => 1 + weight(first) + rest.sum(each => weight(each))
+    else => 1
+  }
 }
 
 // The size of a finding's path, and whether any step of that is exact.
@@ -90,6 +109,13 @@ fn as_lines(take findings: List<Finding>) -> List<Line> {
       }
       :placed(placement, before, after) => {
         listed.push(Line { change: Change { path, before, after }, placement })
+      }
+      :moved(_, from, to) => {
+        change = Change { path, before: "at {from}", after: "moved to {to}" }
+        listed.push(Line { change, placement: Placement.moved(from, to) })
+      }
+      :resized(_, _, first, is_exact) => {
+        waiting.push((Context { ..context, is_exact: context.is_exact or is_exact }, first))
       }
       :under(step, first, rest, is_exact) => {
         path.push(step)
@@ -127,7 +153,8 @@ fn first_difference(take findings: List<Finding>) -> Difference {
   }
 
   var all = take findings, steps = List<Step>()
-  var finding = all.swap_remove(0)
+  leading = all.remove(0)
+  var finding = first_mismatch(leading, all)
   loop {
     decreases weight(finding)
 
@@ -138,10 +165,37 @@ fn first_difference(take findings: List<Finding>) -> Difference {
       :counted(before, after) => {
         return Difference { steps_outward: steps.reversed(), before: "{before}", after: "{after}" }
       }
-      :under(step, first, _, _) => {
+      :moved(id, from, to) => {
+        return Difference {
+          steps_outward: steps.reversed(),
+          before: id_at(id, from),
+          after: id_at(id, to),
+        }
+      }
+      :resized(before, after, _, _) => {
+        return Difference { ..size_conflict(before, after), steps_outward: steps.reversed() }
+      }
+      :under(step, first, rest, _) => {
         steps.push(step)
-        finding = first
+        finding = first_mismatch(first, rest)
       }
     }
   }
+}
+
+// An item can count as moved just because others have passed it. It's one of those that's out of
+// place, or else one that has come or gone.
+fn first_mismatch(take first: Finding, take rest: List<Finding>) -> Finding {
+  claim weight(result) <= weight(first) + rest.sum(each => weight(each))
+
+  if first.is_in_place() and rest.find_where(other => not other.is_in_place()) is some(at) {
+    var others = take rest
+    return others.swap_remove(at)
+  }
+
+  first
+}
+
+fn Finding.is_in_place(self) -> Bool {
+  self is :moved(_, from, to) | :under(_, :moved(_, from, to), [], _) and from == to
 }

@@ -25,7 +25,15 @@ pub data Conflict { path: List<Step>, expected: Text?, found: Text? }
 
 // A conflict that's on its way out of the differs, each of which adds its step. `before` is what
 // was expected, and `after` is what was found.
-type Difference { steps_outward: List<Step> = [], before: Text?, after: Text? }
+//
+// If exchanging those would make them untrue, `when_swapped` has the two to give instead. It's in a
+// Box since every level of a deep value keeps room on the stack for several Differences.
+type Difference {
+  steps_outward: List<Step> = [],
+  before: Text?,
+  after: Text?,
+  when_swapped: Box<(Text?, Text?)>? = none,
+}
 
 fn Difference.under(take self, step: Step) -> Difference {
   var difference = take self
@@ -42,7 +50,12 @@ fn Difference.held(take self) -> Difference {
 
 // For a conflict that was found by applying an inverse, whose sides are the other way round.
 fn Difference.swapped(take self) -> Difference {
-  Difference { steps_outward: @steps_outward, before: @after, after: @before }
+  (before, after) = if take @when_swapped is some(sides) { sides.value } else { (@after, @before) }
+  Difference { steps_outward: @steps_outward, before, after }
+}
+
+fn Difference.swapping_to(take self, take expected: Text?, take found: Text?) -> Difference {
+  Difference { ..self, when_swapped: Box.of((expected, found)) }
 }
 
 fn Difference.as_conflict(self) -> Conflict {

@@ -106,6 +106,18 @@ test "a patch that can't follow another names the id" {
     == "[#1]: expected a unique id, but found a repeated id"
 }
 
+test "two patches that name too many ids don't blame one that may be there" {
+  addition = reorder([1, 2], [1, 2, 3])
+  ticks = compose(agenda, tick(4), tick(1))
+  expect clash(addition, ticks) == "expected at most 3 ids, but found 4 in the two patches"
+  expect clash(ticks, addition) == "expected at most 2 ids, but found 3 in the two patches"
+}
+
+test "a patch that expects a repeat isn't told that a removed id is there" {
+  expect clash(reorder([1, 2], [2]), reorder([1, 1], []))
+    == "[#1]: expected a repeated id, but found no repeat"
+}
+
 test "a list that repeats an id is replaced whole" {
   patch = reorder([1], [1, 1])
   one = `{id: 1, title: "a", done: false}`
@@ -172,7 +184,7 @@ test "the order inside a removed item is part of what's expected" {
   var found = book("Owl")
   found.sections[1].sections.reverse()
   expect apply(section, found, patch) fails conflict
-    and "{conflict}" == "sections[#2].sections[#8]: expected at 1, but found moved to 0"
+    and "{conflict}" == "sections[#2].sections[#8]: expected #8 at 1, but found #8 at 0"
 }
 
 // With so few ids, trees share them and repeat them.

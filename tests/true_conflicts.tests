@@ -99,12 +99,7 @@ fn check_rosters(
   b: List<Member>,
   is_whole: Bool,
 ) {
-  [:key(name), ..] = path else return check_sides(
-    conflict,
-    [counted(a.size), show(roster, a)],
-    [counted(b.size), show(roster, b)],
-  )
-
+  [:key(name), ..] = path else return check_whole_rosters(conflict, a, b)
   if path.size > 1 {
     return check_nodes(
       conflict,
@@ -127,6 +122,19 @@ fn check_rosters(
   check_sides(conflict, expected, found)
 }
 
+fn check_whole_rosters(conflict: Conflict, a: List<Member>, b: List<Member>) {
+  // Two patches may name more ids between them than the list has room for.
+  for size in [a.size, b.size] {
+    if conflict.expected != "at most {size.with_noun("id", "ids")}" { continue }
+    ids = Set.of((a + b).map(item => item.id)).size
+    more = List.filled_by(ids - size, over => some("{size + over + 1} in the two patches"))
+    expect more.has(conflict.found)
+    return
+  }
+
+  check_sides(conflict, [counted(a.size), show(roster, a)], [counted(b.size), show(roster, b)])
+}
+
 fn check_sides(conflict: Conflict, expected: List<Text?>, found: List<Text?>) {
   expect conflict.expected != conflict.found
   expect expected.has(conflict.expected)
@@ -141,8 +149,8 @@ fn node_truths(place: Node?) -> List<Text?> {
 
 fn member_truths(members: List<Member>, name: Str) -> List<Text?> {
   if named(members, name).size > 1 { return ["a repeated id"] }
-  at = members.find_where(item => "#{item.id}" == name) else return [none]
-  ["a value", "a unique id", show(member, members[at]), "{name} at {at}"]
+  at = members.find_where(item => "#{item.id}" == name) else return [none, "no repeat"]
+  ["a value", "a unique id", "no repeat", show(member, members[at]), "{name} at {at}"]
 }
 
 fn named(members: [Member], name: Str) -> List<Member> {
