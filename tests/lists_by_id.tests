@@ -84,6 +84,12 @@ test "a composed patch reports each item's net change, and expects all that its 
   expect report(agenda, compose(agenda, reorder([1, 2], [2, 1]), reorder([2, 1], [1, 2]))) == ""
 }
 
+test "undoing a composed patch reports the same item as moved" {
+  both = compose(agenda, reorder([1, 2, 3], [3, 1, 2]), reorder([3, 1, 2], [2, 1, 3]))
+  expect report(agenda, both) == "> [#2]: moved from 1 to 0"
+  expect report(agenda, invert(agenda, both)) == "> [#2]: moved from 0 to 1"
+}
+
 fn clash(earlier: TasksPatch?, later: TasksPatch?) -> Text {
   _ = compose(agenda, earlier, later) catch conflict { return "{conflict}" }
   "composed"
