@@ -195,6 +195,47 @@ test "a composed patch reports each item's net change" (actions: [Action; 6]) {
   }
 }
 
+fn moves(patch: TasksPatch?) -> List<(Text, Int, Int)> {
+  summary(patch).filter_map(line => {
+    if line.1 is some(:moved(from, to)) { some((line.0, from, to)) } else { none }
+  })
+}
+
+// A patch's inverse reports the same items as moved, with their positions swapped.
+pub fn check_undone_moves(patch: TasksPatch?) {
+  inverse = invert(agenda, patch)
+  expect moves(inverse) == moves(patch).map(((id, from, to)) => (id, to, from))
+  expect moves(invert(agenda, inverse)) == moves(patch)
+}
+
+test "the inverse of any two reorders of four items moves the same ones" {
+  orders = arrangements([1, 2, 3, 4], 4).filter(order => order.size == 4)
+  middle = orders[each(0..orders.size)]
+  for end in orders {
+    first = reorder([1, 2, 3, 4], middle)
+    second = reorder(middle, end)
+    both = compose(agenda, first, second)
+    check_undone_moves(both)
+
+    // And it accepts just what undoing each in turn does.
+    in_turn = compose(agenda, invert(agenda, second), invert(agenda, first))
+    for found in orders.map(order => listed(order)) {
+      expect applied(agenda, found, invert(agenda, both)) == applied(agenda, found, in_turn)
+    }
+  }
+}
+
+test "so does the inverse of any run of a session's patches" (actions: [Action; 8]) {
+  all = versions(actions)
+  for start in 0..all.size {
+    var both: TasksPatch? = none
+    for at in start + 1..all.size {
+      both = compose(agenda, both, diff(agenda, all[at - 1], all[at]))
+      check_undone_moves(both)
+    }
+  }
+}
+
 test "small lists keep the laws, with or without repeats" {
   plain = [
     listed([]),

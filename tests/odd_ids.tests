@@ -3,6 +3,7 @@
 import delta { Answer, IdEdits, ItemsById, Job, Leaf, Optional, Record2, Record3 }
 import delta { apply, diff, invert, list_by_id, plain, report }
 import ./agendas { Task, TaskPatch, TasksPatch, agenda, listed, task }
+import ./id_model { check_undone_moves }
 import ./laws { applied, check_laws, check_patch }
 
 type WordsPatch = ItemsById<u8, Text, Leaf<Text>>
@@ -104,10 +105,10 @@ type Id = Int where 1 <= it <= 2
 type OrderStep = skip | keep | insert(Id) | remove(Id) | change(Id, Id)
 type Content = untouched | absent | added(Id) | removed(Id) | renumbered(Id, Id)
 
-fn by_hand(steps: List<OrderStep>?, contents: [Content; 2]) -> TasksPatch {
+fn by_hand(steps: List<OrderStep>?, contents: [Content; 2], most: Int = 3) -> TasksPatch {
   var edits = IdEdits<Int, Task, TaskPatch> { order: none, items: Map() }
   if steps is some(all) {
-    edits.order = all.first_items(3).map(step => match step {
+    edits.order = all.first_items(most).map(step => match step {
       :skip => :keep(0)
       :keep => :keep(1)
       :insert(id) => :insert(id)
@@ -136,6 +137,14 @@ test "a patch that no diff would make is refused, or else is reported and can be
   lists = [listed([]), listed([1]), listed([2]), listed([1, 2]), listed([2, 1]), listed([3, 1])]
   patch = by_hand(steps, contents)
   check_patch(agenda, patch, lists)
+}
+
+test "the inverse of a patch that no diff would make moves the same items" (
+  scripts: [[OrderStep; 8]; 20],
+) {
+  for steps in scripts {
+    check_undone_moves(by_hand(copy steps[..], [:untouched; 2], most: 8))
+  }
 }
 
 test "a patch whose halves disagree neither loses an item nor makes one up" {
