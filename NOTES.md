@@ -20,6 +20,7 @@ that are followed by id, even if an id is repeated.
 8. A patch that adds or takes an amount changes the count by exactly that amount, or is refused. It
    never leaves a negative count, and never crashes.
 9. What a conflict says that it expected and found is true, at the place that it names.
+10. A patch and its inverse report the same items as moved.
 
 ## Other rules
 - A Map's own equality decides which keys are the same, and `==` does for ids. An ordering only sorts.
@@ -44,8 +45,9 @@ that are followed by id, even if an id is repeated.
 - A format that hides a secret hides it from reports and conflicts, but the patch still carries it.
 
 ## Lists that are followed by id
-- Order is part of the value. Items that share an id are diffed with each other, and as few of them as
-  possible count as moved. On a tie, the earliest in the old list stay. An inverse moves the same items.
+- Order is part of the value. Items that share an id are diffed with each other, and in a diff, as few of
+  them as possible count as moved. On a tie, the earliest in the old list stay.
+- Inverting a composed patch twice gives one that does and reports the same, but needn't be `==` to it.
 - A report's lines come in the order of ids, with an item's move before its edits. A removal gives the
   old position, an addition the new one, and a move both, even if they're equal.
 - A composed patch reports each item's net change. An item that's removed and added again is reported

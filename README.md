@@ -142,6 +142,8 @@ as possible count as moved. From tasks [1, 2, 3, 4] to [4, 1, 5, 3] with task 4 
 ```
 - **An edit follows its id.** A patch that only edits applies whatever the list's order, size and
   other items. A move carries no content, and keeps any edits made since.
+- **Only a diff has the fewest moves.** A composed patch may report more. Any patch's inverse reports
+  the same items as moved, with their positions swapped.
 - **A patch that adds, removes or moves** also expects the list's size, and these ids at their old
   positions: each that it removes or moves, and the staying ones beside where items leave or arrive.
   An addition expects its id to be absent, and a removal expects the whole item.

@@ -11,9 +11,15 @@ fn diff_order<K: Key + Copy + Owned>(before: [K], after: [K]) -> IdOrder<K>? {
   claim if result is some(order) { names_neighbors(order) }
 
   if before == after { return none }
+  only_neighbors(steps_around(staying(before, after), before, after))
+}
+
+// Leaves the ids at these old and new positions where they are, and exchanges all the others.
+fn steps_around<K: Copy + Owned>(stays: [(Int, Int)], before: [K], after: [K]) -> IdOrder<K> {
+  claim every step in result { step is not :keep(_) }
 
   var steps = IdOrder<K>(), from = 0, to = 0
-  for (old_at, new_at) in staying(before, after) {
+  for (old_at, new_at) in stays {
     push_exchange(edit steps, before[from..old_at], after[to..new_at])
     steps.push(:change(Leaf { before: before[old_at], after: after[new_at] }))
     from = old_at + 1
@@ -21,7 +27,7 @@ fn diff_order<K: Key + Copy + Owned>(before: [K], after: [K]) -> IdOrder<K>? {
   }
 
   push_exchange(edit steps, before[from..], after[to..])
-  only_neighbors(steps)
+  steps
 }
 
 fn push_exchange<K: Copy + Owned>(edit steps: IdOrder<K>, leaving: [K], arriving: [K]) {
@@ -119,8 +125,13 @@ fn expect_positions<K: Key + Copy + Owned>(
   }
 }
 
-fn invert_order<K>(ids: Differ<K, Leaf<K>>, take order: IdOrder<K>?) -> IdOrder<K>? {
-  invert_items(ids, try take order)
+// It's settled first, or the inverse could break a tie the other way, and report other ids as
+// moved.
+fn invert_order<K: Key + Copy + Owned>(
+  ids: Differ<K, Leaf<K>>,
+  take order: IdOrder<K>?,
+) -> IdOrder<K>? {
+  invert_items(ids, settled(try order))
 }
 
 fn compose_orders<K>(
@@ -192,19 +203,33 @@ fn placements_in<K: Key + Copy + Owned>(order: [ItemEdit<K, Leaf<K>>]) -> Map<K,
     }
   }
 
-  // Items that are only counted stay, so no other stays if it passes one of them.
-  for stretch in order.split_where(step => step is :keep(count) and count > 0) {
-    for id in unmoved(stretch) { placements.swap_remove(id) }
-  }
-
+  for id in settled(order).filter_map(unmoved_id) { placements.swap_remove(id) }
   placements
 }
 
-// The ids that a patch says stay, unless more can, as when it moves one and then moves it back. On
-// a tie its own are taken, so that an inverse moves the same items.
-fn unmoved<K: Key + Copy + Owned>(stretch: [ItemEdit<K, Leaf<K>>]) -> List<K> {
+fn unmoved_id<K: Key + Copy + Owned>(step: ItemEdit<K, Leaf<K>>) -> K? {
+  if step is :change(id) and id.before == id.after { some(id.before) } else { none }
+}
+
+// A patch that does the same, and says of as many ids as it can that they stay. A composed one may
+// not, as when it moves an id and then moves it back.
+fn settled<K: Key + Copy + Owned>(order: [ItemEdit<K, Leaf<K>>]) -> IdOrder<K> {
+  // Items that are only counted stay, so no other stays if it passes one of them.
+  var steps = IdOrder<K>()
+  for stretch in order.chunks_by(step => step is :keep(count) and count > 0) {
+    steps.append(settled_stretch(stretch))
+  }
+
+  steps
+}
+
+// On a tie the patch's own choice stands. So it does if an id is repeated, which no list accepts.
+fn settled_stretch<K: Key + Copy + Owned>(stretch: [ItemEdit<K, Leaf<K>>]) -> IdOrder<K> {
   before = stretch.filter_map(id_before)
-  most = staying(before, stretch.filter_map(id_after))
-  own = stretch.filter(step => id_before(step) == id_after(step)).filter_map(id_before)
-  if most.size > own.size { most.map(pair => before[pair.0]) } else { own }
+  after = stretch.filter_map(id_after)
+  most = staying(before, after)
+  can_improve = most.size > stretch.filter_map(unmoved_id).size
+    and first_repeat(before) is none
+    and first_repeat(after) is none
+  if can_improve { steps_around(most, before, after) } else { copy stretch }
 }
