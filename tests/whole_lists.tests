@@ -58,3 +58,9 @@ test "so is one that an earlier patch has added, or has reordered" {
   expect clash(names, earlier, diff(names, letters("abc"), none))
     == "[c]: expected c at 2, but found c at 0"
 }
+
+test "a whole list that's put back in another order moves the same item as its undoing" {
+  both = compose(names, diff(names, letters("abc"), none), diff(names, none, letters("bac")))
+  expect report(names, both) == "> [b]: moved from 1 to 0"
+  expect report(names, delta.invert(names, both)) == "> [b]: moved from 0 to 1"
+}
