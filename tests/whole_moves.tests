@@ -1,0 +1,123 @@
+// A patch that replaces a whole value reports the same items as moved that its inverse does,
+// whichever combinators lie between the replacement and the list.
+
+import delta { Answer, Differ, Empty, Entries, Items, ItemsById, Job, Leaf, OneOf3, Optional }
+import delta { Record3, Variant3, compose, diff, empty, invert, list_by_id, plain, report_lines }
+import ./id_model { arrangements }
+
+type Ids = List<Int>
+type IdsPatch = ItemsById<Int, Int, Leaf<Int>>
+
+fn ids(take job: Job<Ids, IdsPatch>) -> Answer<Ids, IdsPatch> {
+  list_by_id(job, id => id, (a, b) => a < b, id => "#{id}", plain)
+}
+
+fn moves<T, P: Copy>(differ: Differ<T, P>, patch: P?) -> List<(Text, Int, Int)> {
+  report_lines(differ, patch).filter_map(line => {
+    some(:moved(from, to)) = line.placement else return none
+    some((delta.path_text(line.change.path), from, to))
+  })
+}
+
+// Goes between each two orders of four ids by way of `detour`, which has neither.
+fn check_replacements<T: Copy, P: Copy>(
+  differ: Differ<T, P>,
+  detour: T,
+  holding: pure fn(Ids) -> T,
+) {
+  orders = arrangements([1, 2, 3, 4], 4).filter(order => order.size == 4)
+  for before in orders {
+    for after in orders {
+      both =
+        compose(differ, diff(differ, holding(before), detour), diff(differ, detour, holding(after)))
+      forward = moves(differ, both)
+      backward = moves(differ, invert(differ, both))
+      expect forward.size == moves(ids, diff(ids, before, after)).size
+      expect backward.sorted() == forward.map(((id, from, to)) => (id, to, from)).sorted()
+    }
+  }
+}
+
+test "a list that repeats an id on the way" { check_replacements(ids, [1, 1], order => order) }
+
+type Ordering = descending | with_equals | in_pairs | all_tied
+
+fn Ordering.puts_first(self, a: Int, b: Int) -> Bool {
+  match self {
+    :descending => a > b
+    :with_equals => a <= b
+    :in_pairs => a / 2 <= b / 2
+    :all_tied => false
+  }
+}
+
+test "one whose ids have any ordering" {
+  ordering = each(Ordering.all)
+  check_replacements<Ids, IdsPatch>(
+    job => list_by_id(job, id => id, (a, b) => ordering.puts_first(a, b), id => "#{id}", plain),
+    [1, 1],
+    order => order,
+  )
+}
+
+type Rows = List<Ids>
+type RowsPatch = Items<Ids, IdsPatch>
+
+fn rows(take job: Job<Rows, RowsPatch>) -> Answer<Rows, RowsPatch> { delta.list(job, ids) }
+
+test "an item of a positional list" { check_replacements(rows, [], order => [order]) }
+
+type Page = (Int, Int, Rows?)
+type PagePatch = Record3<Leaf<Int>, Leaf<Int>, Optional<Rows, RowsPatch>>
+type PagesPatch = ItemsById<Int, Page, PagePatch>
+
+fn page(take job: Job<Page, PagePatch>) -> Answer<Page, PagePatch> {
+  delta.record3(
+    job,
+    all => all,
+    (a, b, c) => (a, b, c),
+    "id",
+    plain,
+    "size",
+    plain,
+    "rows",
+    held => delta.optional(held, rows),
+  )
+}
+
+fn pages(take job: Job<List<Page>, PagesPatch>) -> Answer<List<Page>, PagesPatch> {
+  list_by_id(job, item => item.0, (a, b) => a < b, id => "{id}", page)
+}
+
+fn page_of(order: Ids) -> Page { (0, 0, some([order])) }
+
+test "an optional, or an item of a list by id" {
+  check_replacements(page, (0, 0, none), page_of)
+  check_replacements(pages, [], order => [page_of(order)])
+}
+
+type Book = OneOf3<(), (), List<Page>>
+type BookPatch = Variant3<Book, Empty, Empty, PagesPatch>
+
+fn book(take job: Job<Book, BookPatch>) -> Answer<Book, BookPatch> {
+  delta.variant3(
+    job,
+    all => all,
+    all => all,
+    "lost",
+    empty,
+    "blank",
+    empty,
+    "written",
+    held => delta.convert<List<Page>, List<Page>, PagesPatch>(held, all => all, all => all, pages),
+  )
+}
+
+test "a variant, or a map's entry" {
+  check_replacements(book, each(:first(()), :second(())), order => :third([page_of(order)]))
+  check_replacements<Map<Text, Book>, Entries<Text, Book, BookPatch>>(
+    job => delta.text_map(job, book),
+    Map(),
+    order => Map.of_pairs([("atlas", Book.third([page_of(order)]))]),
+  )
+}
