@@ -23,7 +23,7 @@ that are followed by id, even if an id is repeated.
 10. A patch and its inverse report the same items as moved.
 
 ## Other rules
-- A Map's own equality decides which keys are the same, and `==` does for ids. An ordering only sorts.
+- A Map's own equality decides which keys are the same, and `==` does for ids. An ordering never does.
 - "The same" means by the user's equality, so with one that ignores case, undo may not restore case.
 - A change composed with its undoing isn't none. It reports nothing, but still expects its old content.
 - A diff is refused by the value that it has already made, unless it only adds to counts or takes from
@@ -69,6 +69,9 @@ that are followed by id, even if an id is repeated.
   old one, and is reported as one `~` line. Any other patch refuses a repeated id, and names it.
 - A patch that's composed with a whole replacement is one too. If neither of its ends repeats an id,
   it's reported item by item.
+- In the report of any value that's replaced whole, a tie between moves is broken from whichever of a
+  list's two orders sorts first, so that its inverse agrees. If neither the ordering nor the format
+  tells the ids apart, it's broken from the old list, and the inverse's positions may not match.
 - A patch doesn't grow with the items that it leaves alone, and carries no content for one that only
   moves. Each operation takes at most a few seconds on 100,000 items, in an optimized program.
   So does composing an edit or two for each of them in turn, even if a few come, go or move meanwhile.

@@ -159,7 +159,7 @@ as possible count as moved. From tasks [1, 2, 3, 4] to [4, 1, 5, 3] with task 4 
   `:removed(at)`, `:moved(from, to)`, or none for an edit. `changes` has no numbers, and gives a move
   as a change from `at 3` to `moved to 0`.
 - **Items that are the same must have the same id.** Ids are told apart by `==`, and the ordering only
-  sorts reports.
+  affects reports.
 - **If a field can change while an id that's worked out from it stays the same, diff all of that id's
   fields as one leaf,** and not with `count`. An example is a name that falls back on an address.
   Otherwise an edit that kept one item's id could change another's, and a composed patch could accept

@@ -23,8 +23,7 @@ pub type Differ<T, P> = pure fn(take Job<T, P>) -> Answer<T, P>
 
 // Returns a patch that turns `before` into `after`, or none if they're the same.
 pub fn diff<T, P>(differ: Differ<T, P>, take before: T, take after: T) -> P? {
-  :diffed(patch) = take ask(differ, :diff(before, after)) else wrong_answer()
-  patch
+  diff_part(differ, before, after, :earliest)
 }
 
 // Returns the patched value. If any part of the patch finds content that it doesn't expect, the

@@ -15,9 +15,9 @@ pub fn optional<T, P>(
 ) -> Answer<T?, Optional<T, P>> {
   choice(
     job,
-    on_diff: (before, after) => match take (before, after) {
+    on_diff: (before, after, ties) => match take (before, after) {
       (none, none) => none
-      (some(a), some(b)) => some(:changed(try diff(differ, a, b)))
+      (some(a), some(b)) => some(:changed(try diff_part(differ, a, b, ties)))
       (a, b) => some(:replaced(a, b))
     },
     on_same: (one, other) => match take (one, other) {
@@ -43,7 +43,7 @@ pub fn optional<T, P>(
 // the absence of a value.
 fn choice<T, P>(
   take job: Job<T, Choice<T, P>>,
-  on_diff: pure fn(take T, take T) -> Choice<T, P>?,
+  on_diff: pure fn(take T, take T, Ties) -> Choice<T, P>?,
   on_same: pure fn(take T, take T) -> Bool,
   on_apply: pure fn(take T, take P) -> T fails Difference,
   on_invert: pure fn(take P) -> P,
@@ -58,7 +58,7 @@ fn choice<T, P>(
     on_same,
     on_apply: (value, patch) => match take patch {
       :replaced(before, after) => {
-        if take compare(before, value, on_diff, on_report, on_render) is some(findings) {
+        if take compare(before, value, :earliest, on_diff, on_report, on_render) is some(findings) {
           fail first_difference(findings)
         }
 
@@ -79,7 +79,8 @@ fn choice<T, P>(
         :replaced(start, end)
       }
       (:replaced(start, middle), :replaced(expected, end)) => {
-        if take compare(expected, middle, on_diff, on_report, on_render) is some(findings) {
+        if take compare(expected, middle, :earliest, on_diff, on_report, on_render)
+            is some(findings) {
           fail first_difference(findings)
         }
 
@@ -88,7 +89,7 @@ fn choice<T, P>(
     },
     on_report: patch => match take patch {
       :replaced(before, after) => {
-        all_exact(take compare(before, after, on_diff, on_report, on_render) else [])
+        all_exact(take compare(before, after, :reversible, on_diff, on_report, on_render) else [])
       }
       :changed(change) => on_report(change)
     },
@@ -105,11 +106,12 @@ fn choice<T, P>(
 fn compare<T, P>(
   take before: T,
   take after: T,
-  on_diff: pure fn(take T, take T) -> Choice<T, P>?,
+  ties: Ties,
+  on_diff: pure fn(take T, take T, Ties) -> Choice<T, P>?,
   on_report: pure fn(take P) -> List<Finding>,
   on_render: pure fn(take T) -> Rendering?,
 ) -> List<Finding>? {
-  match take try on_diff(before, after) {
+  match take try on_diff(before, after, ties) {
     :changed(change) => on_report(change)
     :replaced(a, b) => [:here(on_render(a)?.as_text(), on_render(b)?.as_text())]
   }

@@ -23,7 +23,7 @@ pub fn convert_patch<T, P, Q>(
 ) -> Answer<T, P> {
   answer(
     job,
-    on_diff: (before, after) => wrap(try diff(differ, before, after)),
+    on_diff: (before, after, ties) => wrap(try diff_part(differ, before, after, ties)),
     on_same: (a, b) => are_same(differ, a, b),
     on_apply: (value, patch) => apply_change(differ, value, unwrap(patch)),
     on_invert: patch => wrap(invert_change(differ, unwrap(patch))),

@@ -21,7 +21,7 @@ pub data Adjustment { before: Natural, after: Natural, lowest: Natural, highest:
 pub fn count(take job: Job<Int, Count>) -> Answer<Int, Count> {
   choice(
     job,
-    on_diff: diff_counts,
+    on_diff: (before, after, _) => diff_counts(before, after),
     on_same: (a, b) => a == b,
     on_apply: (found, change) => change.applied_to(found),
     on_invert: change => change.inverse(),

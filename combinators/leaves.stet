@@ -14,7 +14,7 @@ pub fn leaf<T>(
 ) -> Answer<T, Leaf<T>> {
   answer(
     job,
-    on_diff: (before, after) => if equal(before, after) { none } else { Leaf { before, after } },
+    on_diff: (before, after, _) => if equal(before, after) { none } else { Leaf { before, after } },
     on_same: (a, b) => equal(a, b),
     on_apply: (value, patch) => {
       if not equal(patch.before, value) {

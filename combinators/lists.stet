@@ -17,8 +17,8 @@ pub fn list<T: Copy, P>(
 ) -> Answer<List<T>, Items<T, P>> {
   answer(
     job,
-    on_diff: (before, after) => {
-      edits = diff_items(differ, before, after)
+    on_diff: (before, after, ties) => {
+      edits = diff_items(differ, before, after, ties)
       if edits.all(step => step is :keep(_)) { none } else { edits }
     },
     on_same: (a, b) => are_same_items(differ, a, b),
@@ -107,6 +107,7 @@ fn diff_items<T: Copy, P>(
   differ: Differ<T, P>,
   take before: List<T>,
   take after: List<T>,
+  ties: Ties = :earliest,
 ) -> Items<T, P> {
   var olds = take before, news = take after, same_at_end = 0
   while olds.size != news.size
@@ -123,7 +124,7 @@ fn diff_items<T: Copy, P>(
   for item in take olds {
     push_edit(edit edits, match take news.pop() {
       none => :remove(item)
-      some(other) => if take diff(differ, item, other) is some(change) {
+      some(other) => if take diff_part(differ, item, other, ties) is some(change) {
         :change(change)
       } else {
         :keep(1)
@@ -323,7 +324,7 @@ fn report_run<T: Copy, P>(
   take inserted: List<T>,
 ) -> List<Finding> {
   var findings = List<Finding>(), at = start
-  for step in take diff_items(differ, removed, inserted) {
+  for step in take diff_items(differ, removed, inserted, :reversible) {
     next = at.past(step)
     findings.append(report_edit(differ, at, step))
     at = next

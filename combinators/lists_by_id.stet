@@ -21,7 +21,7 @@ pub type IdChange<T, P> =
   | absent
 
 // Diffs a list by its items' ids, and finds the fewest moves. Items that are the same must have the
-// same id. Ids are told apart by `==`, and `comes_before` only sorts reports.
+// same id. Ids are told apart by `==`, and `comes_before` only affects reports.
 //
 // If a field can change while an id that's worked out from it stays the same, `differ` has to diff
 // all of that id's fields as one leaf, and not with `count`.
@@ -84,7 +84,7 @@ fn in_halves<K: Key + Copy + Owned, T: Copy, P>(
 ) -> Answer<List<T>, ItemsById<K, T, P>> {
   choice(
     job,
-    on_diff: (before, after) => {
+    on_diff: (before, after, ties) => {
       old_ids = before.map(id_of)
       new_ids = after.map(id_of)
       if first_repeat(old_ids) is not none or first_repeat(new_ids) is not none {
@@ -92,8 +92,13 @@ fn in_halves<K: Key + Copy + Owned, T: Copy, P>(
         return some(:replaced(before, after))
       }
 
-      order = diff_order(old_ids, new_ids)
-      items = diff_entries(under_ids(before, id_of), under_ids(after, id_of), entry)
+      order = if ties == :reversible and is_backward(old_ids, new_ids, comes_before, format_id) {
+        invert_order(ids, diff_order(new_ids, old_ids))
+      } else {
+        diff_order(old_ids, new_ids)
+      }
+
+      items = diff_entries(under_ids(before, id_of), under_ids(after, id_of), entry, ties)
       if order is none and items.is_empty() {
         none
       } else {

@@ -34,8 +34,8 @@ internal fn by_key<K: Key + Copy, V, C>(
 ) -> Answer<Map<K, V>, Map<K, C>> {
   answer(
     job,
-    on_diff: (before, after) => {
-      patch = diff_entries(before, after, entry)
+    on_diff: (before, after, ties) => {
+      patch = diff_entries(before, after, entry, ties)
       if patch.is_empty() { none } else { patch }
     },
     on_same: (a, b) => are_same_entries(a, b, entry),
@@ -73,15 +73,16 @@ fn diff_entries<K: Key + Copy, V, C>(
   take before: Map<K, V>,
   take after: Map<K, V>,
   entry: Differ<V?, C>,
+  ties: Ties = :earliest,
 ) -> Map<K, C> {
   var patch = Map<K, C>(), unmatched = take after
   for (key, value) in take before.into_list() {
-    change = take diff(entry, some(value), unmatched.swap_remove(key)) else continue
+    change = take diff_part(entry, some(value), unmatched.swap_remove(key), ties) else continue
     patch[key] = change
   }
 
   for (key, value) in take unmatched.into_list() {
-    change = take diff(entry, none, some(value)) else continue
+    change = take diff_part(entry, none, some(value), ties) else continue
     patch[key] = change
   }
 

@@ -72,6 +72,32 @@ fn staying<K: Key + Copy>(before: [K], after: [K]) -> List<(Int, Int)> {
   longest_rise(shared.map(pair => pair.1)).map(at => shared[at])
 }
 
+// Whether the new order of the ids that two lists share sorts before the old one. Unless nothing
+// tells those orders apart, that's true of just one of a change and its undoing.
+fn is_backward<K: Key + Copy + Owned>(
+  before: [K],
+  after: [K],
+  comes_before: pure fn(K, K) -> Bool,
+  format_id: pure fn(K) -> Text,
+) -> Bool {
+  if before == after { return false }
+
+  news = also_in(after, before)
+  for at, was in also_in(before, after) {
+    now = news[at]
+    if now == was { continue }
+    if comes_before(now, was) != comes_before(was, now) { return comes_before(now, was) }
+    if format_id(now) != format_id(was) { return format_id(now) < format_id(was) }
+  }
+
+  false
+}
+
+fn also_in<K: Key + Copy + Owned>(ids: [K], others: [K]) -> List<K> {
+  known = Set.of(others)
+  ids.filter(id => known.has(id))
+}
+
 // Returns the indexes of the longest subsequence that rises, or of the earliest if several tie.
 fn longest_rise(values: [Int]) -> List<Int> {
   // `lengths[i]` is the size of the longest rise that starts at i, and `starts[n]` is the highest

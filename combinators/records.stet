@@ -16,7 +16,7 @@ pub fn record1<T, A, P>(
 ) -> Answer<T, P> {
   answer(
     job,
-    on_diff: (before, after) => diff(differ, apart(before), apart(after)),
+    on_diff: (before, after, ties) => diff_part(differ, apart(before), apart(after), ties),
     on_same: (a, b) => are_same(differ, apart(a), apart(b)),
     on_apply: (value, patch) => {
       rebuild(apply_change(differ, apart(value), patch) catch e { fail e.under(:field(name)) })
@@ -47,10 +47,10 @@ pub fn record2<T, A, B, P1, P2>(
 ) -> Answer<T, Record2<P1, P2>> {
   answer(
     job,
-    on_diff: (before, after) => {
+    on_diff: (before, after, ties) => {
       (old1, old2) = apart(before)
       (new1, new2) = apart(after)
-      patch = (diff(differ1, old1, new1), diff(differ2, old2, new2))
+      patch = (diff_part(differ1, old1, new1, ties), diff_part(differ2, old2, new2, ties))
       if patch is (none, none) { none } else { patch }
     },
     on_same: (a, b) => {

@@ -22,9 +22,9 @@ pub fn variant2<T, A, B, P1, P2>(
 ) -> Answer<T, Variant2<T, P1, P2>> {
   choice(
     job,
-    on_diff: (before, after) => match take (apart(before), apart(after)) {
-      (:first(a), :first(b)) => some(:changed(:first(try diff(differ1, a, b))))
-      (:second(a), :second(b)) => some(:changed(:second(try diff(differ2, a, b))))
+    on_diff: (before, after, ties) => match take (apart(before), apart(after)) {
+      (:first(a), :first(b)) => some(:changed(:first(try diff_part(differ1, a, b, ties))))
+      (:second(a), :second(b)) => some(:changed(:second(try diff_part(differ2, a, b, ties))))
       (a, b) => some(:replaced(rebuild(a), rebuild(b)))
     },
     on_same: (one, other) => match take (apart(one), apart(other)) {
@@ -110,7 +110,7 @@ pub data Empty {}
 pub fn empty(take job: Job<(), Empty>) -> Answer<(), Empty> {
   answer(
     job,
-    on_diff: (_, _) => none,
+    on_diff: (_, _, _) => none,
     on_same: (_, _) => true,
     on_apply: (_, _) => (),
     on_invert: patch => patch,

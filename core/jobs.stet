@@ -11,8 +11,13 @@ pub type Job<T, P> { request: Request<T, P> }
 // What a combinator returns, for the differ to return in turn.
 pub type Answer<T, P> { reply: Reply<T, P> }
 
+// Which items of a list by id stay, if several choices have as few moves. A patch keeps the
+// `:earliest` in the old list. But a replaced value is reported by diffing its two sides, and its
+// inverse by diffing them the other way, so that needs a `:reversible` choice.
+internal type Ties = earliest | reversible
+
 type Request<T, P> =
-  | diff(before: T, after: T)
+  | diff(before: T, after: T, Ties)
   | same(T, T)
   | apply(T, P)
   | invert(P)
@@ -35,7 +40,7 @@ type Reply<T, P> =
 // request gets the kind of reply that goes with it.
 fn answer<T, P>(
   take job: Job<T, P>,
-  on_diff: pure fn(take T, take T) -> P?,
+  on_diff: pure fn(take T, take T, Ties) -> P?,
   on_same: pure fn(take T, take T) -> Bool,
   on_apply: pure fn(take T, take P) -> T fails Difference,
   on_invert: pure fn(take P) -> P,
@@ -45,7 +50,7 @@ fn answer<T, P>(
   on_expected_case: pure fn(take P) -> Text = unknown_case,
 ) -> Answer<T, P> {
   reply: Reply<T, P> = match take job.request {
-    :diff(before, after) => :diffed(on_diff(before, after))
+    :diff(before, after, ties) => :diffed(on_diff(before, after, ties))
     :same(a, b) => :same(on_same(a, b))
     :apply(value, patch) => :value(on_apply(value, patch))
     :invert(patch) => :patch(on_invert(patch))
@@ -71,7 +76,12 @@ fn wrong_answer() -> never {
 }
 
 // The combinators call their parts' differs through the functions below. A `_change` function takes
-// a P, and a `_part` function takes a `P?`. A conflict fails as a Difference.
+// a P, and a `_part` function takes or makes a `P?`. A conflict fails as a Difference.
+
+internal fn diff_part<T, P>(differ: Differ<T, P>, take before: T, take after: T, ties: Ties) -> P? {
+  :diffed(patch) = take ask(differ, :diff(before, after, ties)) else wrong_answer()
+  patch
+}
 
 // Whether `diff` would return none. This stops at the first difference, and makes no patch.
 internal fn are_same<T, P>(differ: Differ<T, P>, take a: T, take b: T) -> Bool {

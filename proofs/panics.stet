@@ -5,7 +5,7 @@ part of delta
 
 spec fn answers_job<T, P>(job: Job<T, P>, answer: Answer<T, P>) -> Bool {
   match job.request {
-    :diff(_, _) => answer.reply is :diffed(_)
+    :diff(_, _, _) => answer.reply is :diffed(_)
     :same(_, _) => answer.reply is :same(_)
     :apply(_, _) => answer.reply is :value(_) | :refused(_)
     :invert(_) => answer.reply is :patch(_)

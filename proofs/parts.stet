@@ -6,7 +6,9 @@ part of delta
 import ../laws { Kind, Part, Patch, Trial, Value, answers, answers_on, is_lawful, use_laws }
 import ../laws { same_entries, same_items }
 
-spec fn matches(part: Part, a: Value, b: Value) -> Bool { ask(part, :diff(a, b)) is :diffed(none) }
+spec fn matches(part: Part, a: Value, b: Value) -> Bool {
+  ask(part, :diff(a, b, :earliest)) is :diffed(none)
+}
 
 spec fn seems_same<T: Copy + Owned, P: Copy + Owned>(part: Differ<T, P>, a: T, b: T) -> Bool {
   ask(part, :same(a, b)) is :same(true)
@@ -41,9 +43,11 @@ proof fn use_answers(part: Part, earlier: Patch?, later: Patch?, a: Value, b: Va
 
 proof fn part_reaches(part: Part, kind: Kind, a: Value, b: Value) {
   require is_sound(part, kind)
-  claim ask(part, :diff(a, b)) is :diffed(_)
+  claim ask(part, :diff(a, b, :earliest)) is :diffed(_)
   claim matches(part, a, b) == (kind(a) == kind(b))
-  claim if ask(part, :diff(a, b)) is :diffed(some(patch)) { turns(part, kind, patch, a, b) }
+  claim if ask(part, :diff(a, b, :earliest)) is :diffed(some(patch)) {
+    turns(part, kind, patch, a, b)
+  }
 
   use_answers(part, diff(part, a, b), none, a, b)
 }
