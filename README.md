@@ -103,9 +103,28 @@ Each takes the job first. Where one needs a differ, pass a function's name, or a
   recursive variant, write `match take` in `apart` and `rebuild`, so that each level isn't copied
   too. Diffing a list whose size has changed copies the items that it compares at the end. So if
   every list down one branch of a tree changes size, that can take the tree's size times its depth.
-- **Depth.** A differ recurses as deep as its value, and panics if the stack runs out. In an optimized
-  program, a linked list of 50,000 fits, and so do lists or maps nested 15,000 deep. Under `stet run`
-  or `stet test`, allow a fifth of that.
+
+## Depth
+These figures hold with a six-field record and a six-case variant at every level, whether the levels
+are joined by an optional, a map or either kind of list. [test/depths.sh](test/depths.sh) checks them.
+
+| For | Levels |
+|-|-:|
+| Every operation and refusal, in an optimized program | 1,000 |
+| The same under `stet run` or `stet test` | 200 |
+| Saving and loading a patch as JSON | 40 |
+
+- **A differ recurses as deep as its value, and panics if the stack runs out.** A level takes more of it
+  for each combinator on the way to the next, for each field or case before the one that leads there,
+  and for larger values and patches, apart from what they keep on the heap. The figures are for small
+  fields, such as texts and numbers, and a program's usual stack of 64 MiB, which `--stack` sets. Code
+  that's called from another language has much less.
+- **Saving fails with `TooDeep` past about 256 nested records and variants,** however wide they are.
+  A patch uses one of those for each optional, map or `list` that it goes through, two for each variant
+  and three for each `list_by_id`. A value that it carries, or a patch type of your own, adds its own.
+
+So simpler levels go deeper than the figures, and levels that each have several records or variants,
+one inside another, may not go as deep.
 
 ## Counts
 Use `delta.count` in place of `delta.plain` for an Int such as a stock level. Two tills each see 10
@@ -176,7 +195,7 @@ in a record, as [tests/saving.tests](tests/saving.tests) does. A `List<Int?>` of
 optional field, needs nothing of the kind.
 
 Save a recursive type's patch with `json.encode_deep`. That fails with `TooDeep` if the patch reaches
-more than a few hundred levels into its value, such as the 300th item of a linked list.
+[too far](#depth) into its value.
 
 ## What's proved, and what's tested
 There are four laws, which [laws.stet](laws.stet) states. In each, "the same" is by your equality,
