@@ -99,7 +99,8 @@ Each takes the job first. Where one needs a differ, pass a function's name, or a
   They're then reported as if they weren't grouped.
 - **`list` diffs by position.** One run of added or removed items is found anywhere, but other
   shifts show as changes to each item. If items have ids, use `list_by_id`.
-- **Cost.** The operations take their arguments, so one that you still use is copied once. In a
+- **Cost.** Applying even one edit costs as much as the whole list or map that it's in.
+  The operations take their arguments, so one that you still use is copied once. In a
   recursive variant, write `match take` in `apart` and `rebuild`, so that each level isn't copied
   too. Diffing a list whose size has changed copies the items that it compares at the end. So if
   every list down one branch of a tree changes size, that can take the tree's size times its depth.
@@ -141,6 +142,10 @@ bolts, and one sells 3 and the other 2. Both patches apply, in either order, and
 - **The diff to or from a negative number is an ordinary replacement,** such as `~ stock: 2 -> -1`.
 - **A whole value's counts are exact.** Removing an item with 10 is refused if it has 7. Removing it
   and adding it again with 7 is reported as `10 -> 7`.
+- **In a positional `list`, a count belongs to its position.** After a reorder or a shift, a sale can
+  land on another part with no conflict. So follow such items by id, or by key in a map.
+- **Nothing keeps a rule that ties two counts,** such as `reserved <= stock`. Two patches that each
+  reserve 8 of 10 both apply.
 - **A patch can make any count,** so your `rebuild` has to accept one up to the largest Int.
 - **The patch** is `:replaced(before, after)` or `:changed(adjustment)`, whose amount is
   `after - before`. A diff keeps the two counts, so patches of the same amount needn't be `==`.
@@ -190,12 +195,16 @@ as possible count as moved. From tasks [1, 2, 3, 4] to [4, 1, 5, 3] with task 4 
 A patch carries values, so their types have to be ones that JSON can hold. And JSON has only one
 null, so the compiler refuses to save a patch in which one optional lies directly inside another.
 That's the patch of `optional` around `optional`, and of a map whose values are optional, such as
-`Map<Text, Int?>`, which has to tell a missing key from a none. To save one, put the inner optional
-in a record, as [tests/saving.tests](tests/saving.tests) does. A `List<Int?>` of either kind, or an
-optional field, needs nothing of the kind.
+`Map<Text, Int?>`, which has to tell a missing key from a none. The same goes for any value that can
+be written as null, such as a `json.Tree`. To save one, put the inner value in a record, as
+[tests/saving.tests](tests/saving.tests) does. A `List<Int?>` of either kind, or an optional field,
+needs nothing of the kind.
 
 Save a recursive type's patch with `json.encode_deep`. That fails with `TooDeep` if the patch reaches
 [too far](#depth) into its value.
+
+**A saved patch depends on the order and the combinators of a differ's fields and cases.** If you
+reorder them, it can silently change the wrong one. If you change a combinator, it may not load.
 
 ## What's proved, and what's tested
 There are four laws, which [laws.stet](laws.stet) states. In each, "the same" is by your equality,
