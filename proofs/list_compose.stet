@@ -457,6 +457,25 @@ proof fn compose_refuses_from(part: Part, earlier: List<Edit>, later: List<Edit>
   }
 }
 
+proof fn compose_returns_the_merge(part: Part, earlier: List<Edit>, later: List<Edit>) {
+  spec merged = merge(part, moves(earlier), moves(later))
+  claim if compose_items(part, earlier, later) returns both { merged == some(moves(both)) }
+
+  if compose_items(part, earlier, later) returns both {
+    spec unread = pending(
+      compose_items<Value, Patch>.given(part, earlier, later).loop(1).after(later.size).unread
+    )
+    spec done =
+      moves(compose_items<Value, Patch>.given(part, earlier, later).loop(1).after(later.size).both)
+    spec passes = compose_items<Value, Patch>.given(part, earlier, later).loop(3).passes()
+    prove moves(both) == done + unread by { compose_adds_the_rest(part, earlier, later, passes) }
+    prove merged == some(done + unread) by {
+      compose_so_far(part, earlier, later, later.size)
+      merge_removals(part, unread, [])
+    }
+  }
+}
+
 proof fn compose_follows_model(part: Part, earlier: List<Edit>, later: List<Edit>) {
   spec merged = merge(part, moves(earlier), moves(later))
   claim if compose_items(part, earlier, later) returns both { merged == some(moves(both)) }
@@ -469,20 +488,5 @@ proof fn compose_follows_model(part: Part, earlier: List<Edit>, later: List<Edit
     compose_refuses_from(part, earlier, later, 0)
   }
 
-  if compose_items(part, earlier, later) returns _ {
-    compose_so_far(part, earlier, later, later.size)
-    compose_adds_the_rest(
-      part,
-      earlier,
-      later,
-      compose_items<Value, Patch>.given(part, earlier, later).loop(3).passes(),
-    )
-    merge_removals(
-      part,
-      pending(
-        compose_items<Value, Patch>.given(part, earlier, later).loop(1).after(later.size).unread
-      ),
-      [],
-    )
-  }
+  compose_returns_the_merge(part, earlier, later)
 }

@@ -17,27 +17,68 @@ spec fn is_reported(part: Part, step: Edit) -> Bool {
 
 spec fn growth(edits: [Edit]) -> Int { items_left(edits) - items_met(edits) }
 
-proof fn run_leaves_size(part: Part, script: [Move], items: [Value]) {
-  claim if run(part, script, items) is some(end) { end.size == size_left(script) }
+// What the diff's edits add to the list's size, after each of its four loops.
+proof fn trimming_grows(part: Part, a: List<Value>, b: List<Value>, ties: Ties, n: Int) {
+  require 0 <= n, diff_items<Value, Patch>.given(part, a, b, ties).loop(1).reaches(n)
+  claim diff_items<Value, Patch>.given(part, a, b, ties).loop(1).after(n).olds.size == a.size - n
+  claim diff_items<Value, Patch>.given(part, a, b, ties).loop(1).after(n).news.size == b.size - n
+
+  if n > 0 { trimming_grows(part, a, b, ties, n - 1) }
 }
 
-proof fn diff_grows(part: Part, kind: Kind, a: List<Value>, b: List<Value>) {
-  require is_sound(part, kind)
-  claim if diff_items(part, a, b) returns edits { growth(edits) == b.size - a.size }
+proof fn pairing_grows(part: Part, a: List<Value>, b: List<Value>, ties: Ties, n: Int) {
+  require 0 <= n, diff_items<Value, Patch>.given(part, a, b, ties).loop(2).reaches(n)
 
-  if diff_items(part, a, b) returns edits {
-    diff_follows_model(part, a, b)
-    diff_leads(
-      part,
-      kind,
-      moves(edits),
-      a,
-      b,
-      diff_items<Value, Patch>.given(part, a, b).loop(1).passes(),
-    )
-    run_needs_size(part, moves(edits), a)
-    run_leaves_size(part, moves(edits), a)
-    sizes_agree(edits)
+  spec at_end = diff_items<Value, Patch>.given(part, a, b, ties).loop(1).passes()
+  spec edits = diff_items<Value, Patch>.given(part, a, b, ties).loop(2).after(n).edits
+  spec unread = diff_items<Value, Patch>.given(part, a, b, ties).loop(2).after(n).news
+  claim growth(edits) + unread.size == b.size - at_end - n
+
+  if n == 0 {
+    trimming_grows(part, a, b, ties, at_end)
+  } else {
+    pairing_grows(part, a, b, ties, n - 1)
+  }
+}
+
+proof fn inserting_grows(part: Part, a: List<Value>, b: List<Value>, ties: Ties, n: Int) {
+  require 0 <= n, diff_items<Value, Patch>.given(part, a, b, ties).loop(3).reaches(n)
+
+  spec at_end = diff_items<Value, Patch>.given(part, a, b, ties).loop(1).passes()
+  spec edits = diff_items<Value, Patch>.given(part, a, b, ties).loop(3).after(n).edits
+  spec unread = diff_items<Value, Patch>.given(part, a, b, ties).loop(3).after(n).news
+  claim growth(edits) + unread.size == b.size - a.size
+
+  if n == 0 {
+    trimming_grows(part, a, b, ties, at_end)
+    pairing_grows(part, a, b, ties, a.size - at_end)
+    return
+  }
+
+  inserting_grows(part, a, b, ties, n - 1)
+}
+
+proof fn keeping_grows(part: Part, a: List<Value>, b: List<Value>, ties: Ties, n: Int) {
+  require 0 <= n, diff_items<Value, Patch>.given(part, a, b, ties).loop(4).reaches(n)
+
+  spec edits = diff_items<Value, Patch>.given(part, a, b, ties).loop(4).after(n).edits
+  claim growth(edits) == b.size - a.size
+
+  if n == 0 {
+    spec inserted = diff_items<Value, Patch>.given(part, a, b, ties).loop(3).passes()
+    inserting_grows(part, a, b, ties, inserted)
+    return
+  }
+
+  keeping_grows(part, a, b, ties, n - 1)
+}
+
+proof fn diff_grows(part: Part, a: List<Value>, b: List<Value>, ties: Ties) {
+  claim if diff_items(part, a, b, ties) returns edits { growth(edits) == b.size - a.size }
+
+  if diff_items(part, a, b, ties) returns _ {
+    spec kept = diff_items<Value, Patch>.given(part, a, b, ties).loop(4).passes()
+    keeping_grows(part, a, b, ties, kept)
   }
 }
 
@@ -47,7 +88,7 @@ proof fn growth_is_reported(part: Part, edits: [Edit]) {
 
 proof fn run_so_far(part: Part, at: Indexes, removed: List<Value>, inserted: List<Value>, n: Int) {
   require 0 <= n, report_run<Value, Patch>.given(part, at, removed, inserted).reaches(n)
-  claim if diff_items(part, removed, inserted) returns edits and n <= edits.size {
+  claim if diff_items(part, removed, inserted, :reversible) returns edits and n <= edits.size {
     (every i in 0..n { not is_reported(part, edits[i]) })
       or report_run<Value, Patch>.given(part, at, removed, inserted).after(n).findings.size > 0
   }
@@ -55,29 +96,21 @@ proof fn run_so_far(part: Part, at: Indexes, removed: List<Value>, inserted: Lis
   if n > 0 { run_so_far(part, at, removed, inserted, n - 1) }
 }
 
-proof fn reports_run(
-  part: Part,
-  kind: Kind,
-  at: Indexes,
-  removed: List<Value>,
-  inserted: List<Value>,
-) {
-  require is_sound(part, kind)
+proof fn reports_run(part: Part, at: Indexes, removed: List<Value>, inserted: List<Value>) {
   claim if report_run(part, at, removed, inserted) returns listed {
     removed.size == inserted.size or listed.size > 0
   }
 
   if report_run(part, at, removed, inserted) returns _
-      and diff_items(part, removed, inserted) returns edits {
-    diff_grows(part, kind, removed, inserted)
+      and diff_items(part, removed, inserted, :reversible) returns edits {
+    diff_grows(part, removed, inserted, :reversible)
     growth_is_reported(part, edits)
     run_so_far(part, at, removed, inserted, edits.size)
   }
 }
 
 // Until something is reported, the run that's waiting holds all that the list has grown by.
-proof fn report_so_far(part: Part, kind: Kind, edits: List<Edit>, n: Int) {
-  require is_sound(part, kind)
+proof fn report_so_far(part: Part, edits: List<Edit>, n: Int) {
   require 0 <= n <= edits.size, report_items<Value, Patch>.given(part, edits).reaches(n)
 
   spec findings = report_items<Value, Patch>.given(part, edits).after(n).findings
@@ -93,8 +126,8 @@ proof fn report_so_far(part: Part, kind: Kind, edits: List<Edit>, n: Int) {
     removed.size == inserted.size or listed.size > 0
   }
 
-  if n > 0 { report_so_far(part, kind, edits, n - 1) }
-  reports_run(part, kind, run_start, removed, inserted)
+  if n > 0 { report_so_far(part, edits, n - 1) }
+  reports_run(part, run_start, removed, inserted)
 }
 
 // The diff of two lists of one size only changes items, and each change is a part's diff.
@@ -104,14 +137,14 @@ proof fn change_is_reported(part: Part, edits: [Edit], a: [Value], b: [Value], a
   claim edits[at] is :change(_) and is_reported(part, edits[at])
 }
 
-internal proof fn list_reports(part: Part, kind: Kind, a: List<Value>, b: List<Value>) {
-  require is_sound(part, kind), laws.reports_all(part)
+internal proof fn list_reports(part: Part, a: List<Value>, b: List<Value>) {
+  require laws.reports_all(part)
   claim laws.reports<List<Value>, List<Edit>>(job => list(job, part), a, b)
 
   if diff_items(part, a, b) returns edits and report_items(part, edits) returns _ {
     diff_follows_model(part, a, b)
-    diff_grows(part, kind, a, b)
-    report_so_far(part, kind, edits, edits.size)
+    diff_grows(part, a, b, :earliest)
+    report_so_far(part, edits, edits.size)
     if a.size == b.size and edits.find_where(step => step is not :keep(_)) is some(at) {
       change_is_reported(part, edits, a, b, at)
     }

@@ -189,11 +189,11 @@ pub proof fn wider_variant_reports(
   }
 }
 
-pub proof fn list_reports(part: Part, kind: Kind, a: List<Value>, b: List<Value>) {
-  require reports_all(part), is_lawful(part, kind), answers(part)
+pub proof fn list_reports(part: Part, a: List<Value>, b: List<Value>) {
+  require reports_all(part)
   claim reports<List<Value>, Items<Value, Patch>>(job => delta.list(job, part), a, b)
 
-  delta.list_reports(part, kind, a, b)
+  delta.list_reports(part, a, b)
 }
 
 pub proof fn map_reports(

@@ -9,7 +9,7 @@ import ../delta { Choice, OneOf3, OneOf4, OneOf5, OneOf6, diff }
 
 // `first_or_rest` lifts a replacement of the other cases to one of the whole value. So each step
 // assumes, and proves for the next, that only a diff makes one out of nothing, and that it holds
-// the two values that were diffed.
+// the two values that were diffed. Its report diffs those again, and gets the same replacement.
 spec fn replaces_whole<T: Copy + Owned, P: Copy + Owned>(
   differ: Differ<T, Choice<T, P>>,
   same: laws.Same<T>,
@@ -19,7 +19,11 @@ spec fn replaces_whole<T: Copy + Owned, P: Copy + Owned>(
   second: P,
 ) -> Bool {
   (if diff(differ, a, b) returns some(:replaced(before, after)) {
-    same(before, a) and same(after, b)
+    same(before, a)
+      and same(after, b)
+      and if delta.diff_part(differ, before, after, :reversible) returns again {
+        again is some(:replaced(one, other)) and identical(one, before) and identical(other, after)
+      }
   })
     and (if invert(differ, some(:changed(first))) returns inverse { inverse is some(:changed(_)) })
     and if laws.composed(differ, some(:changed(first)), some(:changed(second))) returns some(both) {
