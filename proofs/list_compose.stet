@@ -34,11 +34,6 @@ proof fn merge_keeps(part: Part, earlier: [Move], passed: Int, later: [Move]) {
 
   if passed == 0 { return }
   merge_keeps(part, earlier[1..], passed - 1, later)
-  spec count = size_left(earlier[..passed])
-  prove count > 0
-  prove count
-    == size_left(earlier[1..][..passed - 1]) + if earlier[0] is :remove(_) { 0 } else { 1 }
-  prove (keeps<Value, Patch>(count) + later)[1..] == keeps<Value, Patch>(count - 1) + later
 }
 
 // The first moves of `unread` have gone onto the end of `both`, and they leave `count` items.
@@ -451,7 +446,6 @@ proof fn compose_refuses_from(part: Part, earlier: List<Edit>, later: List<Edit>
       }
     }
 
-    prove merge_moves(part, met, move_of(later[n])) is none
     moves_from(later, n)
     merge_removals(part, unread, moves(later[n..]))
   }
