@@ -1,7 +1,8 @@
 # Notes
 
 ## Open questions
-None.
+- Should `list_by_id` ask for an ordering or a format that tells ids apart? If neither does, nothing
+  tells a whole replacement from its inverse, so their moves can differ in position, against rule 10.
 
 ## Rules that must always hold
 They take it that my own functions compare and rebuild faithfully, and that items which are the same
@@ -32,7 +33,7 @@ that are followed by id, even if an id is repeated.
   position before the patch, or for a composition, between the two patches.
 - If a patch expects a whole positional list, at any depth, and meets one of another size, the conflict
   gives the two sizes, even if some of their items differ too.
- part of its value. A patch keeps the order of the entries that stay, and adds
+- A Map's order isn't part of its value. A patch keeps the order of the entries that stay, and adds
   new ones last, in key order. So undoing a removal puts that key last.
 - A positional list's report gives a removed item's old position, and any other item's new one.
 - `+` and `-` at an index or a key mean that the item or the key comes or goes. One that stays, and is
@@ -70,8 +71,8 @@ that are followed by id, even if an id is repeated.
 - A patch that's composed with a whole replacement is one too. If neither of its ends repeats an id,
   it's reported item by item.
 - In the report of any value that's replaced whole, a tie between moves is broken from whichever of a
-  list's two orders sorts first, so that its inverse agrees. If neither the ordering nor the format
-  tells the ids apart, it's broken from the old list, and the inverse's positions may not match.
+  list's two orders sorts first, so that its inverse agrees. Ids that tie in the ordering sort by their
+  format, and if that ties too, the old list counts as first.
 - A patch doesn't grow with the items that it leaves alone, and carries no content for one that only
   moves. Each operation takes at most a few seconds on 100,000 items, in an optimized program.
   So does composing an edit or two for each of them in turn, even if a few come, go or move meanwhile.

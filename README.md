@@ -167,7 +167,8 @@ as possible count as moved. From tasks [1, 2, 3, 4] to [4, 1, 5, 3] with task 4 
 - **An edit follows its id.** A patch that only edits applies whatever the list's order, size and
   other items. A move carries no content, and keeps any edits made since.
 - **Only a diff has the fewest moves.** A composed patch may report more. Any patch's inverse reports
-  the same items as moved, with their positions swapped.
+  the same items as moved, with their positions swapped. For a value that's replaced whole, that needs
+  an ordering or a format that tells the ids apart.
 - **A patch that adds, removes or moves** also expects the list's size, and these ids at their old
   positions: each that it removes or moves, and the staying ones beside where items leave or arrive.
   An addition expects its id to be absent, and a removal expects the whole item.
@@ -273,7 +274,9 @@ steps one at a time, near zero, near the largest Int and halfway between.
 The rest of `list_by_id` is only tested too. A slow model says which items move, what's reported, and
 what a patch accepts and gives, for every order of up to four items and for generated editing
 sessions. A script runs every operation on 100,000 items in six shuffles. Another composes days of
-up to 300,000 sales, during which parts come, go and move, under a limit on time.
+up to 300,000 sales, during which parts come, go and move, under a limit on time. That an inverse
+reports the same moves is tested for every two reorders of four items, for generated sessions, and for
+whole replacements.
 
 **Checked as it runs:** a differ that returns the answer to another job panics. So does one whose
 functions disagree about whether two values differ, if that leaves a conflict with nothing to name.
