@@ -1,5 +1,6 @@
-import delta { Change, apply, changes, compose, count, diff, invert, report, show }
-import ./stocks { Part, ShelfPatch, bolts, refusal, restock, shelf, stocked }
+import delta { Answer, Change, Count, Items, Job, Record2 }
+import delta { apply, changes, compose, count, diff, invert, report, show }
+import ./stocks { Part, PartPatch, ShelfPatch, bolts, refusal, restock, shelf, stocked }
 
 const largest = Int.max_value()
 
@@ -118,4 +119,40 @@ test "a sale can follow an addition, unless the list can't have its part" {
     == ["~ [p0].stock: n -> n - 1", `+ [p2] at 2: {name: "p2", stock: 99}`]
   expect compose(shelf, day, sale_of("p7")) fails conflict
     and "{conflict}" == "[p7]: expected a value, but found nothing"
+}
+
+type RackPatch = Items<Part, PartPatch>
+
+fn rack(take job: Job<List<Part>, RackPatch>) -> Answer<List<Part>, RackPatch> {
+  delta.list(job, stocked)
+}
+
+fn nuts(stock: Int) -> Part { Part { name: "nut", stock } }
+
+test "a count belongs to its position in a positional list, and to its part in a list by id" {
+  before: List<Part> = [bolts(10), nuts(20)]
+  after: List<Part> = [bolts(7), nuts(20)]
+  expect apply(rack, before.reversed(), diff(rack, before, after)) == [nuts(17), bolts(10)]
+  expect apply(shelf, before.reversed(), diff(shelf, before, after)) == [nuts(20), bolts(7)]
+}
+
+data Supply { stock: Int, reserved: Int }
+type SupplyPatch = Record2<Count, Count>
+
+fn supply(take job: Job<Supply, SupplyPatch>) -> Answer<Supply, SupplyPatch> {
+  delta.record2(
+    job,
+    value => (value.stock, value.reserved),
+    (stock, reserved) => Supply { stock, reserved },
+    "stock",
+    count,
+    "reserved",
+    count,
+  )
+}
+
+test "nothing keeps a rule that ties two counts" {
+  booked = Supply { stock: 10, reserved: 8 }
+  booking = diff(supply, Supply { stock: 10, reserved: 0 }, booked)
+  expect apply(supply, booked, booking) == Supply { stock: 10, reserved: 16 }
 }

@@ -5,7 +5,7 @@ import delta { apply, diff, empty, float, list, optional, plain, record1, record
 import json { Json }
 import ./agendas { Task, Tasks, agenda, listed }
 import ./odd_ids { slots }
-import ./stocks { Part, bolts, refusal, restock, shelf, stocked }
+import ./stocks { Part, ShelfPatch, bolts, parts_named, refusal, restock, shelf, stocked }
 
 data Saved<P: Json> is Json { patch: P? }
 
@@ -87,6 +87,15 @@ test "the patch of a list by id reads back" (a: Tasks, b: Tasks) {
 
 test "it does so even if items and ids are optional" (a: List<Int?>, b: List<Int?>) {
   check_saved(slots, a, b)
+}
+
+test "the patch of a list by id is saved as it always was, and still means the same" {
+  saved = `{"patch":{"changed":{"order":[{"insert":"c"},{"change":{"before":"a","after":"a"}},{"remove":"b"},{"remove":"c"},{"insert":"d"}],"items":{"b":{"removed":{"name":"b","stock":2}},"c":{"changed":[null,{"changed":{"before":3,"after":2,"lowest":2,"highest":3}}]},"d":{"added":{"name":"d","stock":4}}}}}}`
+  patch = diff(shelf, parts_named("abc", [1, 2, 3]), parts_named("cad", [2, 1, 4]))
+  expect json.encode(Saved { patch }) == saved
+
+  loaded = json.decode<Saved<ShelfPatch>>(saved).patch
+  expect apply(shelf, parts_named("abc", [9, 2, 7]), loaded) == parts_named("cad", [6, 9, 4])
 }
 
 test "one move among 100,000 items is one line, and a small patch" {

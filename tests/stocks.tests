@@ -25,6 +25,11 @@ pub fn shelf(take job: Job<List<Part>, ShelfPatch>) -> Answer<List<Part>, ShelfP
 
 pub fn bolts(stock: Int) -> Part { Part { stock } }
 
+// A part for each letter, with the stock at the same position.
+pub fn parts_named(letters: Str, stocks: List<Int>) -> List<Part> {
+  List.filled_by(stocks.size, at => Part { name: letters[at..at + 1], stock: stocks[at] })
+}
+
 pub fn restock(before: Int, after: Int) -> PartPatch? {
   delta.diff(stocked, bolts(before), bolts(after))
 }

@@ -66,11 +66,31 @@ type RowsPatch = Entries<Text, List<Int>, Items<Int, Count>>
 
 fn rows(take job: Job<Rows, RowsPatch>) -> Answer<Rows, RowsPatch> { delta.text_map(job, row) }
 
+type MaybeRowsPatch = Optional<Rows, RowsPatch>
+
+fn maybe_rows(take job: Job<Rows?, MaybeRowsPatch>) -> Answer<Rows?, MaybeRowsPatch> {
+  delta.optional(job, rows)
+}
+
 test "every count in a whole value is reported by its numbers" {
   removal = diff(rows, Map.of_pairs([("a", [1, 2])]), Map())
   addition = diff(rows, Map(), Map.of_pairs([("a", [4, 0])]))
   expect report(rows, compose(rows, removal, addition)).lines()
     == [`~ ["a"][0]: 1 -> 4`, `~ ["a"][1]: 2 -> 0`]
+}
+
+test "a count in a whole list whose size changes is reported by its numbers" {
+  before: Rows = Map.of_pairs([("a", [1, 2])])
+  after: Rows = Map.of_pairs([("a", [4])])
+  by_numbers = [`~ ["a"][0]: 1 -> 4`, `- ["a"][1]: 2`]
+  by_empty = compose(rows, diff(rows, before, Map()), diff(rows, Map(), after))
+  expect report(rows, by_empty).lines() == by_numbers
+
+  by_none = compose(maybe_rows, diff(maybe_rows, before, none), diff(maybe_rows, none, after))
+  expect report(maybe_rows, by_none).lines() == by_numbers
+
+  expect report(rows, diff(rows, before, after)).lines()
+    == [`~ ["a"][0]: n -> n + 3`, `- ["a"][1]: 2`]
 }
 
 test "an amount beside a replaced item is still reported as an amount" {
