@@ -23,7 +23,7 @@ pub type Differ<T, P> = pure fn(take Job<T, P>) -> Answer<T, P>
 
 // Returns a patch that turns `before` into `after`, or none if they're the same.
 pub fn diff<T, P>(differ: Differ<T, P>, take before: T, take after: T) -> P? {
-  diff_part(differ, before, after, :earliest)
+  diff_part(differ, before, after, :ordinary)
 }
 
 // Returns the patched value. If any part of the patch finds content that it doesn't expect, the
@@ -53,7 +53,7 @@ pub fn changes<T, P>(differ: Differ<T, P>, take patch: P?) -> List<Change> {
 // Like `changes`, but also says which items of a list that's followed by id come, go or move, and
 // where.
 pub fn report_lines<T, P>(differ: Differ<T, P>, take patch: P?) -> List<Line> {
-  as_lines(report_part(differ, patch))
+  as_lines(report_part(differ, patch, :ordinary))
 }
 
 // Describes a patch, with a line for each change. It's empty if nothing changes.

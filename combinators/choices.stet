@@ -15,9 +15,9 @@ pub fn optional<T, P>(
 ) -> Answer<T?, Optional<T, P>> {
   choice(
     job,
-    on_diff: (before, after, ties) => match take (before, after) {
+    on_diff: (before, after, purpose) => match take (before, after) {
       (none, none) => none
-      (some(a), some(b)) => some(:changed(try diff_part(differ, a, b, ties)))
+      (some(a), some(b)) => some(:changed(try diff_part(differ, a, b, purpose)))
       (a, b) => some(:replaced(a, b))
     },
     on_same: (one, other) => match take (one, other) {
@@ -33,7 +33,7 @@ pub fn optional<T, P>(
     on_compose: (earlier, later) => {
       compose_change(differ, earlier, later) catch e { fail e.held() }
     },
-    on_report: change => all_held(report_change(differ, change)),
+    on_report: (change, purpose) => all_held(report_change(differ, change, purpose)),
     on_render: value => render(differ, try take value),
   )
 }
@@ -43,12 +43,12 @@ pub fn optional<T, P>(
 // the absence of a value.
 fn choice<T, P>(
   take job: Job<T, Choice<T, P>>,
-  on_diff: pure fn(take T, take T, Ties) -> Choice<T, P>?,
+  on_diff: pure fn(take T, take T, Purpose) -> Choice<T, P>?,
   on_same: pure fn(take T, take T) -> Bool,
   on_apply: pure fn(take T, take P) -> T fails Difference,
   on_invert: pure fn(take P) -> P,
   on_compose: pure fn(take P, take P) -> P fails Difference,
-  on_report: pure fn(take P) -> List<Finding>,
+  on_report: pure fn(take P, Purpose) -> List<Finding>,
   on_render: pure fn(take T) -> Rendering?,
   on_expected_case: pure fn(take P) -> Text = unknown_case,
 ) -> Answer<T, Choice<T, P>> {
@@ -58,7 +58,7 @@ fn choice<T, P>(
     on_same,
     on_apply: (value, patch) => match take patch {
       :replaced(before, after) => {
-        if take compare(before, value, :earliest, on_diff, on_report, on_render) is some(findings) {
+        if take compare(before, value, :ordinary, on_diff, on_report, on_render) is some(findings) {
           fail first_difference(findings)
         }
 
@@ -79,7 +79,7 @@ fn choice<T, P>(
         :replaced(start, end)
       }
       (:replaced(start, middle), :replaced(expected, end)) => {
-        if take compare(expected, middle, :earliest, on_diff, on_report, on_render)
+        if take compare(expected, middle, :ordinary, on_diff, on_report, on_render)
             is some(findings) {
           fail first_difference(findings)
         }
@@ -87,11 +87,11 @@ fn choice<T, P>(
         :replaced(start, end)
       }
     },
-    on_report: patch => match take patch {
+    on_report: (patch, purpose) => match take patch {
       :replaced(before, after) => {
-        all_exact(take compare(before, after, :reversible, on_diff, on_report, on_render) else [])
+        take compare(before, after, :replacement, on_diff, on_report, on_render) else []
       }
-      :changed(change) => on_report(change)
+      :changed(change) => on_report(change, purpose)
     },
     on_render: value => take on_render(value) else :written("none"),
     on_expected_case: patch => match take patch {
@@ -106,13 +106,13 @@ fn choice<T, P>(
 fn compare<T, P>(
   take before: T,
   take after: T,
-  ties: Ties,
-  on_diff: pure fn(take T, take T, Ties) -> Choice<T, P>?,
-  on_report: pure fn(take P) -> List<Finding>,
+  purpose: Purpose,
+  on_diff: pure fn(take T, take T, Purpose) -> Choice<T, P>?,
+  on_report: pure fn(take P, Purpose) -> List<Finding>,
   on_render: pure fn(take T) -> Rendering?,
 ) -> List<Finding>? {
-  match take try on_diff(before, after, ties) {
-    :changed(change) => on_report(change)
+  match take try on_diff(before, after, purpose) {
+    :changed(change) => on_report(change, purpose)
     :replaced(a, b) => [:here(on_render(a)?.as_text(), on_render(b)?.as_text())]
   }
 }

@@ -23,12 +23,12 @@ pub fn convert_patch<T, P, Q>(
 ) -> Answer<T, P> {
   answer(
     job,
-    on_diff: (before, after, ties) => wrap(try diff_part(differ, before, after, ties)),
+    on_diff: (before, after, purpose) => wrap(try diff_part(differ, before, after, purpose)),
     on_same: (a, b) => are_same(differ, a, b),
     on_apply: (value, patch) => apply_change(differ, value, unwrap(patch)),
     on_invert: patch => wrap(invert_change(differ, unwrap(patch))),
     on_compose: (earlier, later) => wrap(compose_change(differ, unwrap(earlier), unwrap(later))),
-    on_report: patch => report_change(differ, unwrap(patch)),
+    on_report: (patch, purpose) => report_change(differ, unwrap(patch), purpose),
     on_render: value => render(differ, value),
     on_expected_case: patch => expected_case(differ, unwrap(patch)),
   )

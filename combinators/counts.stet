@@ -26,9 +26,7 @@ pub fn count(take job: Job<Int, Count>) -> Answer<Int, Count> {
     on_apply: (found, change) => change.applied_to(found),
     on_invert: change => change.inverse(),
     on_compose: (earlier, later) => earlier.followed_by(later),
-    on_report: change => {
-      if change.before == change.after { [] } else { [:counted(change.before, change.after)] }
-    },
+    on_report: (change, purpose) => change.findings(purpose),
     on_render: value => some(:written("{value}")),
     on_expected_case: change => at_least(change.least()),
   )
@@ -82,6 +80,14 @@ fn Adjustment.followed_by(self, later: Adjustment) -> Adjustment fails Differenc
     after: later.applied_to(between),
     lowest: 0,
     highest: between + headroom,
+  }
+}
+
+fn Adjustment.findings(self, purpose: Purpose) -> List<Finding> {
+  if @before == @after { return [] }
+  match purpose {
+    :ordinary => [:counted(@before, @after)]
+    :replacement => [:here("{@before}", "{@after}")]
   }
 }
 

@@ -32,7 +32,7 @@ pub fn leaf<T>(
       // This is kept even if the two are equal, so that it still refuses any other value.
       Leaf { before: earlier.before, after: later.after }
     },
-    on_report: patch => {
+    on_report: (patch, _) => {
       if equal(patch.before, patch.after) { return [] }
       [:here(format(patch.before), format(patch.after))]
     },

@@ -17,15 +17,15 @@ pub fn list<T: Copy, P>(
 ) -> Answer<List<T>, Items<T, P>> {
   answer(
     job,
-    on_diff: (before, after, ties) => {
-      edits = diff_items(differ, before, after, ties)
+    on_diff: (before, after, purpose) => {
+      edits = diff_items(differ, before, after, purpose)
       if edits.all(step => step is :keep(_)) { none } else { edits }
     },
     on_same: (a, b) => are_same_items(differ, a, b),
     on_apply: (items, edits) => apply_items(differ, items, edits),
     on_invert: edits => invert_items(differ, edits),
     on_compose: (earlier, later) => compose_items(differ, earlier, later),
-    on_report: edits => report_items(differ, edits),
+    on_report: (edits, purpose) => report_items(differ, edits, purpose),
     on_render: items => render_items(differ, items),
   )
 }
@@ -87,7 +87,7 @@ fn size_conflict(expected: Int, found: Int) -> Difference {
 
 fn expect_item<T, P>(differ: Differ<T, P>, take expected: T, take found: T) fails Difference {
   change = take diff(differ, expected, found) else return
-  fail first_difference(report_change(differ, change))
+  fail first_difference(report_change(differ, change, :ordinary))
 }
 
 fn are_same_items<T, P>(differ: Differ<T, P>, take a: List<T>, take b: List<T>) -> Bool {
@@ -107,7 +107,7 @@ fn diff_items<T: Copy, P>(
   differ: Differ<T, P>,
   take before: List<T>,
   take after: List<T>,
-  ties: Ties = :earliest,
+  purpose: Purpose = :ordinary,
 ) -> Items<T, P> {
   var olds = take before, news = take after, same_at_end = 0
   while olds.size != news.size
@@ -124,7 +124,7 @@ fn diff_items<T: Copy, P>(
   for item in take olds {
     push_edit(edit edits, match take news.pop() {
       none => :remove(item)
-      some(other) => if take diff_part(differ, item, other, ties) is some(change) {
+      some(other) => if take diff_part(differ, item, other, purpose) is some(change) {
         :change(change)
       } else {
         :keep(1)
@@ -293,7 +293,11 @@ fn Indexes.past<T, P>(self, step: ItemEdit<T, P>) -> Indexes {
 
 // Reports each run of removals and insertions as the diff of their items, since a composed patch
 // may put back what it took out.
-fn report_items<T: Copy, P>(differ: Differ<T, P>, take edits: Items<T, P>) -> List<Finding> {
+fn report_items<T: Copy, P>(
+  differ: Differ<T, P>,
+  take edits: Items<T, P>,
+  purpose: Purpose,
+) -> List<Finding> {
   var findings = List<Finding>(), at = Indexes {}
   var run_start = at, removed = List<T>(), inserted = List<T>()
   for step in take edits {
@@ -305,7 +309,7 @@ fn report_items<T: Copy, P>(differ: Differ<T, P>, take edits: Items<T, P>) -> Li
         findings.append(
           report_run(differ, run_start, replace(edit removed, []), replace(edit inserted, []))
         )
-        findings.append(report_edit(differ, at, other))
+        findings.append(report_edit(differ, at, other, purpose))
         run_start = next
       }
     }
@@ -324,26 +328,27 @@ fn report_run<T: Copy, P>(
   take inserted: List<T>,
 ) -> List<Finding> {
   var findings = List<Finding>(), at = start
-  for step in take diff_items(differ, removed, inserted, :reversible) {
+  for step in take diff_items(differ, removed, inserted, :replacement) {
     next = at.past(step)
-    findings.append(report_edit(differ, at, step))
+    findings.append(report_edit(differ, at, step, :replacement))
     at = next
   }
 
-  all_exact(findings)
+  findings
 }
 
 fn report_edit<T, P>(
   differ: Differ<T, P>,
   at: Indexes,
   take step: ItemEdit<T, P>,
+  purpose: Purpose,
 ) -> List<Finding> {
   place = Step.index(if step is :remove(_) { at.before } else { at.after })
   all_under(place, match take step {
     :keep(_) => []
     :insert(item) => [:here(none, render(differ, item).as_text())]
     :remove(item) => [:here(render(differ, item).as_text(), none)]
-    :change(change) => all_held(report_change(differ, change))
+    :change(change) => all_held(report_change(differ, change, purpose))
   })
 }
 

@@ -84,7 +84,7 @@ fn in_halves<K: Key + Copy + Owned, T: Copy, P>(
 ) -> Answer<List<T>, ItemsById<K, T, P>> {
   choice(
     job,
-    on_diff: (before, after, ties) => {
+    on_diff: (before, after, purpose) => {
       old_ids = before.map(id_of)
       new_ids = after.map(id_of)
       if first_repeat(old_ids) is not none or first_repeat(new_ids) is not none {
@@ -92,13 +92,14 @@ fn in_halves<K: Key + Copy + Owned, T: Copy, P>(
         return some(:replaced(before, after))
       }
 
-      order = if ties == :reversible and is_backward(old_ids, new_ids, comes_before, format_id) {
+      order = if purpose == :replacement
+          and is_backward(old_ids, new_ids, comes_before, format_id) {
         invert_order(ids, diff_order(new_ids, old_ids))
       } else {
         diff_order(old_ids, new_ids)
       }
 
-      items = diff_entries(under_ids(before, id_of), under_ids(after, id_of), entry, ties)
+      items = diff_entries(under_ids(before, id_of), under_ids(after, id_of), entry, purpose)
       if order is none and items.is_empty() {
         none
       } else {
@@ -114,7 +115,7 @@ fn in_halves<K: Key + Copy + Owned, T: Copy, P>(
       items: invert_entries(edits.items, entry),
     },
     on_compose: (earlier, later) => compose_by_id(earlier, later, format_id, ids, entry),
-    on_report: edits => report_by_id(edits, comes_before, format_id, entry),
+    on_report: (edits, purpose) => report_by_id(edits, comes_before, format_id, entry, purpose),
     on_render: items => some(render_items(differ, items)),
   )
 }
@@ -371,9 +372,13 @@ fn report_by_id<K: Key + Copy + Owned, T, P>(
   comes_before: pure fn(K, K) -> Bool,
   format_id: pure fn(K) -> Text,
   entry: IdEntry<T, P>,
+  purpose: Purpose,
 ) -> List<Finding> {
   var each_id = Map<K, List<Finding>>()
-  for (id, change) in take edits.items.into_list() { each_id[id] = report_change(entry, change) }
+  for (id, change) in take edits.items.into_list() {
+    each_id[id] = report_change(entry, change, purpose)
+  }
+
   if edits.order is some(order) {
     for id, placement in placements_in(order) {
       add_placement(edit each_id.get_or_insert(id, []), placement, () => format_id(id))

@@ -34,8 +34,8 @@ internal fn by_key<K: Key + Copy, V, C>(
 ) -> Answer<Map<K, V>, Map<K, C>> {
   answer(
     job,
-    on_diff: (before, after, ties) => {
-      patch = diff_entries(before, after, entry, ties)
+    on_diff: (before, after, purpose) => {
+      patch = diff_entries(before, after, entry, purpose)
       if patch.is_empty() { none } else { patch }
     },
     on_same: (a, b) => are_same_entries(a, b, entry),
@@ -44,7 +44,7 @@ internal fn by_key<K: Key + Copy, V, C>(
     },
     on_invert: patch => invert_entries(patch, entry),
     on_compose: (earlier, later) => { compose_entries(earlier, later, format_key, entry) },
-    on_report: patch => report_entries(patch, comes_before, format_key, entry),
+    on_report: (patch, purpose) => report_entries(patch, comes_before, format_key, entry, purpose),
     on_render: entries => {
       var written = List<Rendering>()
       for (key, value) in take in_key_order(entries, comes_before) {
@@ -73,16 +73,16 @@ fn diff_entries<K: Key + Copy, V, C>(
   take before: Map<K, V>,
   take after: Map<K, V>,
   entry: Differ<V?, C>,
-  ties: Ties = :earliest,
+  purpose: Purpose = :ordinary,
 ) -> Map<K, C> {
   var patch = Map<K, C>(), unmatched = take after
   for (key, value) in take before.into_list() {
-    change = take diff_part(entry, some(value), unmatched.swap_remove(key), ties) else continue
+    change = take diff_part(entry, some(value), unmatched.swap_remove(key), purpose) else continue
     patch[key] = change
   }
 
   for (key, value) in take unmatched.into_list() {
-    change = take diff_part(entry, none, some(value), ties) else continue
+    change = take diff_part(entry, none, some(value), purpose) else continue
     patch[key] = change
   }
 
@@ -147,10 +147,11 @@ fn report_entries<K: Key + Copy, V, C>(
   comes_before: pure fn(K, K) -> Bool,
   format_key: pure fn(K) -> Text,
   entry: Differ<V?, C>,
+  purpose: Purpose,
 ) -> List<Finding> {
   var findings = List<Finding>()
   for (key, change) in take in_key_order(patch, comes_before) {
-    inside = report_change(entry, change)
+    inside = report_change(entry, change, purpose)
     findings.append(all_under(:key(format_key(key)), inside))
   }
 

@@ -16,7 +16,7 @@ pub fn record1<T, A, P>(
 ) -> Answer<T, P> {
   answer(
     job,
-    on_diff: (before, after, ties) => diff_part(differ, apart(before), apart(after), ties),
+    on_diff: (before, after, purpose) => diff_part(differ, apart(before), apart(after), purpose),
     on_same: (a, b) => are_same(differ, apart(a), apart(b)),
     on_apply: (value, patch) => {
       rebuild(apply_change(differ, apart(value), patch) catch e { fail e.under(:field(name)) })
@@ -25,7 +25,7 @@ pub fn record1<T, A, P>(
     on_compose: (earlier, later) => {
       compose_change(differ, earlier, later) catch e { fail e.under(:field(name)) }
     },
-    on_report: patch => all_under(:field(name), report_change(differ, patch)),
+    on_report: (patch, purpose) => all_under(:field(name), report_change(differ, patch, purpose)),
     on_render: value => {
       field = render(differ, apart(value))
       if name.is_empty() { field } else { :fields(field.as_fields(name)) }
@@ -47,10 +47,10 @@ pub fn record2<T, A, B, P1, P2>(
 ) -> Answer<T, Record2<P1, P2>> {
   answer(
     job,
-    on_diff: (before, after, ties) => {
+    on_diff: (before, after, purpose) => {
       (old1, old2) = apart(before)
       (new1, new2) = apart(after)
-      patch = (diff_part(differ1, old1, new1, ties), diff_part(differ2, old2, new2, ties))
+      patch = (diff_part(differ1, old1, new1, purpose), diff_part(differ2, old2, new2, purpose))
       if patch is (none, none) { none } else { patch }
     },
     on_same: (a, b) => {
@@ -70,9 +70,9 @@ pub fn record2<T, A, B, P1, P2>(
       both2 = compose_part(differ2, earlier.1, later.1) catch e { fail e.under(:field(name2)) }
       (both1, both2)
     },
-    on_report: patch => {
-      all_under(:field(name1), report_part(differ1, patch.0))
-        + all_under(:field(name2), report_part(differ2, patch.1))
+    on_report: (patch, purpose) => {
+      all_under(:field(name1), report_part(differ1, patch.0, purpose))
+        + all_under(:field(name2), report_part(differ2, patch.1, purpose))
     },
     on_render: value => {
       (a, b) = apart(value)

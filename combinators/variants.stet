@@ -22,9 +22,9 @@ pub fn variant2<T, A, B, P1, P2>(
 ) -> Answer<T, Variant2<T, P1, P2>> {
   choice(
     job,
-    on_diff: (before, after, ties) => match take (apart(before), apart(after)) {
-      (:first(a), :first(b)) => some(:changed(:first(try diff_part(differ1, a, b, ties))))
-      (:second(a), :second(b)) => some(:changed(:second(try diff_part(differ2, a, b, ties))))
+    on_diff: (before, after, purpose) => match take (apart(before), apart(after)) {
+      (:first(a), :first(b)) => some(:changed(:first(try diff_part(differ1, a, b, purpose))))
+      (:second(a), :second(b)) => some(:changed(:second(try diff_part(differ2, a, b, purpose))))
       (a, b) => some(:replaced(rebuild(a), rebuild(b)))
     },
     on_same: (one, other) => match take (apart(one), apart(other)) {
@@ -57,9 +57,9 @@ pub fn variant2<T, A, B, P1, P2>(
         after: case_expected_by(invert_case(a, differ1, differ2), name1, differ1, name2, differ2),
       }
     },
-    on_report: change => match take change {
-      :first(patch) => all_under(:case(name1), report_change(differ1, patch))
-      :second(patch) => all_under(:case(name2), report_change(differ2, patch))
+    on_report: (change, purpose) => match take change {
+      :first(patch) => all_under(:case(name1), report_change(differ1, patch, purpose))
+      :second(patch) => all_under(:case(name2), report_change(differ2, patch, purpose))
     },
     on_render: value => some(render_case(apart(value), name1, differ1, name2, differ2)),
     on_expected_case: change => case_expected_by(change, name1, differ1, name2, differ2),
@@ -115,7 +115,7 @@ pub fn empty(take job: Job<(), Empty>) -> Answer<(), Empty> {
     on_apply: (_, _) => (),
     on_invert: patch => patch,
     on_compose: (earlier, _) => earlier,
-    on_report: _ => [],
+    on_report: (_, _) => [],
     on_render: _ => :fields([]),
   )
 }

@@ -5,34 +5,36 @@
 
 part of delta
 
-// A conflict words `:counted` as its two numbers. A report words it as an amount, unless it's under
-// a step that `is_exact`.
+// A report words `:counted` as an amount, and a conflict as its two numbers. A count that a report
+// has to give exactly is a `:here`, like any other value that's replaced.
 //
-// `:resized` holds the first finding of a positional list whose size changes. A conflict gives the
-// two sizes instead, since the list's positions don't mean the same on both sides.
+// `:resized` holds the findings of a positional list whose size changes. A conflict gives the two
+// sizes instead, since the list's positions don't mean the same on both sides.
+//
+// That and `:under` keep their first finding apart from the rest, so that neither can be empty.
 type Finding =
   | here(before: Text?, after: Text?)
   | counted(before: Natural, after: Natural)
   | placed(Placement, before: Text?, after: Text?)
   | moved(id: Text, from: Int, to: Int)
-  | resized(before: Int, after: Int, first: Finding, is_exact: Bool)
-  | under(Step, first: Finding, rest: List<Finding>, is_exact: Bool)
+  | resized(before: Int, after: Int, first: Finding, rest: List<Finding>)
+  | under(Step, first: Finding, rest: List<Finding>)
 
 fn all_under(take step: Step, take findings: List<Finding>) -> List<Finding> {
   if findings.is_empty() or step.is_nameless() { return findings }
   var rest = take findings
   first = rest.remove(0)
-  [:under(step, first, rest, false)]
+  [:under(step, first, rest)]
 }
 
 fn with_sizes(before: Int, after: Int, take findings: List<Finding>) -> List<Finding> {
-  claim result.size == findings.size
+  claim identical(result, findings)
+    or result is [:resized(_, _, first, rest)] and identical([first] + rest, findings)
 
   if findings.is_empty() or before == after { return findings }
-  var all = take findings
-  first = all.remove(0)
-  all.insert(0, :resized(before, after, first, false))
-  all
+  var rest = take findings
+  first = rest.remove(0)
+  [:resized(before, after, first, rest)]
 }
 
 // Does for a report what `Difference.held` does for a conflict.
@@ -50,62 +52,36 @@ fn all_held(take findings: List<Finding>) -> List<Finding> {
   held
 }
 
-// For the differences between two whole values. A patch that carries those expects their counts
-// exactly, so it's reported by their numbers, and not as an amount that any count could take.
-fn all_exact(take findings: List<Finding>) -> List<Finding> {
-  claim result.size == findings.size
-
-  var exact = List<Finding>()
-  for finding in take findings {
-    exact.push(match take finding {
-      :counted(before, after) => :here("{before}", "{after}")
-      :resized(before, after, first, _) => :resized(before, after, first, true)
-      :under(step, first, rest, _) => :under(step, first, rest, true)
-      other => other
-    })
-  }
-
-  exact
-}
-
 spec fn weight(finding: Finding) -> Int {
   claim result > 0
 
   match finding {
-    :resized(_, _, first, _) => 1 + weight(first)
-    :under(_, first, rest, _) => 1 + weight(first) + rest.sum(each => weight(each))
+    :resized(_, _, first, rest) | :under(_, first, rest) => {
+      1 + weight(first) + rest.sum(each => weight(each))
+    }
     else => 1
   }
 }
 
-// The size of a finding's path, and whether any step of that is exact.
-data Context { depth: Size = 0, is_exact: Bool = false }
-
-spec fn waiting_weight(waiting: [(Context, Finding)]) -> Int { waiting.sum(each => weight(each.1)) }
+spec fn waiting_weight(waiting: [(Size, Finding)]) -> Int { waiting.sum(each => weight(each.1)) }
 
 fn as_lines(take findings: List<Finding>) -> List<Line> {
   claim result.is_empty() == findings.is_empty()
   claim never panics
   claim terminates
 
-  // The next finding is last.
-  var waiting = List<(Context, Finding)>(), path = List<Step>(), listed = List<Line>()
-  wait_in_order(edit waiting, Context {}, findings)
-  while take waiting.pop() is some((context, finding)) {
+  // Each finding waits with the size of its path, and the next one is last.
+  var waiting = List<(Size, Finding)>(), path = List<Step>(), listed = List<Line>()
+  wait_in_order(edit waiting, 0, findings)
+  while take waiting.pop() is some((depth, finding)) {
     invariant (waiting.is_empty() and listed.is_empty()) == (old findings).is_empty()
     decreases waiting_weight(waiting)
 
-    path.truncate(context.depth)
+    path.truncate(depth)
     match take finding {
       :here(before, after) => listed.push(Line { change: Change { path, before, after } })
       :counted(before, after) => {
-        change = if context.is_exact {
-          Change { path, before: "{before}", after: "{after}" }
-        } else {
-          Change { path, before: "n", after: n_plus(after - before) }
-        }
-
-        listed.push(Line { change })
+        listed.push(Line { change: Change { path, before: "n", after: n_plus(after - before) } })
       }
       :placed(placement, before, after) => {
         listed.push(Line { change: Change { path, before, after }, placement })
@@ -114,14 +90,14 @@ fn as_lines(take findings: List<Finding>) -> List<Line> {
         change = Change { path, before: "at {from}", after: "moved to {to}" }
         listed.push(Line { change, placement: Placement.moved(from, to) })
       }
-      :resized(_, _, first, is_exact) => {
-        waiting.push((Context { ..context, is_exact: context.is_exact or is_exact }, first))
+      :resized(_, _, first, rest) => {
+        wait_in_order(edit waiting, depth, rest)
+        waiting.push((depth, first))
       }
-      :under(step, first, rest, is_exact) => {
+      :under(step, first, rest) => {
         path.push(step)
-        inside = Context { depth: path.size, is_exact: context.is_exact or is_exact }
-        wait_in_order(edit waiting, inside, rest)
-        waiting.push((inside, first))
+        wait_in_order(edit waiting, path.size, rest)
+        waiting.push((path.size, first))
       }
     }
   }
@@ -133,16 +109,12 @@ fn n_plus(amount: Int) -> Text {
   if amount < 0 { "n - {-amount}" } else { "n + {amount}" }
 }
 
-fn wait_in_order(
-  edit waiting: List<(Context, Finding)>,
-  context: Context,
-  take findings: List<Finding>,
-) {
+fn wait_in_order(edit waiting: List<(Size, Finding)>, depth: Size, take findings: List<Finding>) {
   claim waiting.size == (old waiting).size + findings.size
   claim waiting_weight(waiting) == waiting_weight(old waiting) + findings.sum(each => weight(each))
 
   var left = take findings
-  while take left.pop() is some(finding) { waiting.push((context, finding)) }
+  while take left.pop() is some(finding) { waiting.push((depth, finding)) }
 }
 
 fn first_difference(take findings: List<Finding>) -> Difference {
@@ -175,7 +147,7 @@ fn first_difference(take findings: List<Finding>) -> Difference {
       :resized(before, after, _, _) => {
         return Difference { ..size_conflict(before, after), steps_outward: steps.reversed() }
       }
-      :under(step, first, rest, _) => {
+      :under(step, first, rest) => {
         steps.push(step)
         finding = first_mismatch(first, rest)
       }
@@ -197,5 +169,5 @@ fn first_mismatch(take first: Finding, take rest: List<Finding>) -> Finding {
 }
 
 fn Finding.is_in_place(self) -> Bool {
-  self is :moved(_, from, to) | :under(_, :moved(_, from, to), [], _) and from == to
+  self is :moved(_, from, to) | :under(_, :moved(_, from, to), []) and from == to
 }

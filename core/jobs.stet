@@ -11,18 +11,21 @@ pub type Job<T, P> { request: Request<T, P> }
 // What a combinator returns, for the differ to return in turn.
 pub type Answer<T, P> { reply: Reply<T, P> }
 
-// Which items of a list by id stay, if several choices have as few moves. A patch keeps the
-// `:earliest` in the old list. But a replaced value is reported by diffing its two sides, and its
-// inverse by diffing them the other way, so that needs a `:reversible` choice.
-internal type Ties = earliest | reversible
+// What a diff or a report is for. A value that's replaced whole is reported by diffing its two
+// sides, and then reporting that diff. Those two jobs are for a `:replacement`, which means that:
+// - The diff breaks a tie between moves in a way that can be reversed, since the inverse is
+//   reported by diffing the same sides the other way round.
+// - The report gives a count's two numbers. The replacement expects the first of them exactly, so
+//   it would be wrong to give an amount that any count could take.
+internal type Purpose = ordinary | replacement
 
 type Request<T, P> =
-  | diff(before: T, after: T, Ties)
+  | diff(before: T, after: T, Purpose)
   | same(T, T)
   | apply(T, P)
   | invert(P)
   | compose(earlier: P, later: P)
-  | report(P)
+  | report(P, Purpose)
   | render(T)
   | expected_case(P)
 
@@ -40,22 +43,22 @@ type Reply<T, P> =
 // request gets the kind of reply that goes with it.
 fn answer<T, P>(
   take job: Job<T, P>,
-  on_diff: pure fn(take T, take T, Ties) -> P?,
+  on_diff: pure fn(take T, take T, Purpose) -> P?,
   on_same: pure fn(take T, take T) -> Bool,
   on_apply: pure fn(take T, take P) -> T fails Difference,
   on_invert: pure fn(take P) -> P,
   on_compose: pure fn(take P, take P) -> P fails Difference,
-  on_report: pure fn(take P) -> List<Finding>,
+  on_report: pure fn(take P, Purpose) -> List<Finding>,
   on_render: pure fn(take T) -> Rendering,
   on_expected_case: pure fn(take P) -> Text = unknown_case,
 ) -> Answer<T, P> {
   reply: Reply<T, P> = match take job.request {
-    :diff(before, after, ties) => :diffed(on_diff(before, after, ties))
+    :diff(before, after, purpose) => :diffed(on_diff(before, after, purpose))
     :same(a, b) => :same(on_same(a, b))
     :apply(value, patch) => :value(on_apply(value, patch))
     :invert(patch) => :patch(on_invert(patch))
     :compose(earlier, later) => :patch(on_compose(earlier, later))
-    :report(patch) => :findings(on_report(patch))
+    :report(patch, purpose) => :findings(on_report(patch, purpose))
     :render(value) => :rendering(on_render(value))
     :expected_case(patch) => :case(on_expected_case(patch))
   } catch difference {
@@ -78,8 +81,13 @@ fn wrong_answer() -> never {
 // The combinators call their parts' differs through the functions below. A `_change` function takes
 // a P, and a `_part` function takes or makes a `P?`. A conflict fails as a Difference.
 
-internal fn diff_part<T, P>(differ: Differ<T, P>, take before: T, take after: T, ties: Ties) -> P? {
-  :diffed(patch) = take ask(differ, :diff(before, after, ties)) else wrong_answer()
+internal fn diff_part<T, P>(
+  differ: Differ<T, P>,
+  take before: T,
+  take after: T,
+  purpose: Purpose,
+) -> P? {
+  :diffed(patch) = take ask(differ, :diff(before, after, purpose)) else wrong_answer()
   patch
 }
 
@@ -123,14 +131,14 @@ fn compose_part<T, P>(differ: Differ<T, P>, take earlier: P?, take later: P?) ->
   compose_change(differ, first, second)
 }
 
-fn report_change<T, P>(differ: Differ<T, P>, take change: P) -> List<Finding> {
-  :findings(findings) = take ask(differ, :report(change)) else wrong_answer()
+fn report_change<T, P>(differ: Differ<T, P>, take change: P, purpose: Purpose) -> List<Finding> {
+  :findings(findings) = take ask(differ, :report(change, purpose)) else wrong_answer()
   findings
 }
 
-fn report_part<T, P>(differ: Differ<T, P>, take patch: P?) -> List<Finding> {
+fn report_part<T, P>(differ: Differ<T, P>, take patch: P?, purpose: Purpose) -> List<Finding> {
   change = take patch else return []
-  report_change(differ, change)
+  report_change(differ, change, purpose)
 }
 
 fn render<T, P>(differ: Differ<T, P>, take value: T) -> Rendering {

@@ -4,7 +4,7 @@ part of delta
 
 spec fn move_at(part: Part, olds: [Value], news: [Value], at: Int) -> Move {
   match (olds.get(at), news.get(at)) {
-    (some(a), some(b)) => if ask(part, :diff(a, b, :earliest)) is :diffed(some(patch)) {
+    (some(a), some(b)) => if ask(part, :diff(a, b, :ordinary)) is :diffed(some(patch)) {
       :change(patch)
     } else {
       :keep

@@ -15,7 +15,7 @@ spec fn diffs_to(entry: Entry, a: Value?, b: Value?, slot: Slot?) -> Bool {
   if a is none and b is none {
     slot is none
   } else {
-    ask(entry, :diff(a, b, :earliest)) is :diffed(found) and found == slot
+    ask(entry, :diff(a, b, :ordinary)) is :diffed(found) and found == slot
   }
 }
 

@@ -10,7 +10,7 @@ spec fn answers_job<T, P>(job: Job<T, P>, answer: Answer<T, P>) -> Bool {
     :apply(_, _) => answer.reply is :value(_) | :refused(_)
     :invert(_) => answer.reply is :patch(_)
     :compose(_, _) => answer.reply is :patch(_) | :refused(_)
-    :report(_) => answer.reply is :findings(_)
+    :report(_, _) => answer.reply is :findings(_)
     :render(_) => answer.reply is :rendering(_)
     :expected_case(_) => answer.reply is :case(_)
   }

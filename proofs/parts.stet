@@ -7,7 +7,7 @@ import ../laws { Kind, Part, Patch, Trial, Value, answers, answers_on, is_lawful
 import ../laws { same_entries, same_items }
 
 spec fn matches(part: Part, a: Value, b: Value) -> Bool {
-  ask(part, :diff(a, b, :earliest)) is :diffed(none)
+  ask(part, :diff(a, b, :ordinary)) is :diffed(none)
 }
 
 spec fn seems_same<T: Copy + Owned, P: Copy + Owned>(part: Differ<T, P>, a: T, b: T) -> Bool {
@@ -43,9 +43,9 @@ proof fn use_answers(part: Part, earlier: Patch?, later: Patch?, a: Value, b: Va
 
 proof fn part_reaches(part: Part, kind: Kind, a: Value, b: Value) {
   require is_sound(part, kind)
-  claim ask(part, :diff(a, b, :earliest)) is :diffed(_)
+  claim ask(part, :diff(a, b, :ordinary)) is :diffed(_)
   claim matches(part, a, b) == (kind(a) == kind(b))
-  claim if ask(part, :diff(a, b, :earliest)) is :diffed(some(patch)) {
+  claim if ask(part, :diff(a, b, :ordinary)) is :diffed(some(patch)) {
     turns(part, kind, patch, a, b)
   }
 

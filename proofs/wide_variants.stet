@@ -21,7 +21,7 @@ spec fn replaces_whole<T: Copy + Owned, P: Copy + Owned>(
   (if diff(differ, a, b) returns some(:replaced(before, after)) {
     same(before, a)
       and same(after, b)
-      and if delta.diff_part(differ, before, after, :reversible) returns again {
+      and if delta.diff_part(differ, before, after, :replacement) returns again {
         again is some(:replaced(one, other)) and identical(one, before) and identical(other, after)
       }
   })

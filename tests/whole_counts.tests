@@ -93,6 +93,36 @@ test "a count in a whole list whose size changes is reported by its numbers" {
     == [`~ ["a"][0]: n -> n + 3`, `- ["a"][1]: 2`]
 }
 
+type Crate = OneOf2<(Int, Int?), ()>
+type CratePatch = Variant2<Crate, delta.Record2<Count, Optional<Int, Count>>, Empty>
+
+// Its counts are reached by every way of passing on a job that the tests above leave out.
+fn crate(take job: Job<Crate, CratePatch>) -> Answer<Crate, CratePatch> {
+  delta.variant2(
+    job,
+    all => all,
+    all => all,
+    "full",
+    held => delta.record2(
+      held,
+      both => both,
+      (stock, spare) => (stock, spare),
+      "stock",
+      stock => delta.convert<Int, Int, Count>(stock, n => n, n => n, count),
+      "spare",
+      spare => delta.optional(spare, own => delta.convert_patch(own, p => p, p => p, count)),
+    ),
+    "empty",
+    delta.empty,
+  )
+}
+
+test "a whole value's count is exact in a first case, a first field, an optional or a conversion" {
+  ten = Crate.first((10, some(10)))
+  check_exact(crate, :second(()), ten, :first((7, some(10))), "full.stock: ")
+  check_exact(crate, :second(()), ten, :first((10, some(7))), "full.spare: ")
+}
+
 test "an amount beside a replaced item is still reported as an amount" {
   both = compose(row, diff(row, [10, 20], [7]), diff(row, [7], [7, 25]))
   expect report(row, both).lines() == ["~ [0]: n -> n - 3", "~ [1]: 20 -> 25"]
