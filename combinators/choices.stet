@@ -26,7 +26,7 @@ pub fn optional<T, P>(
       else => false
     },
     on_apply: (value, change) => {
-      present = take value else fail Difference { before: "a value", after: none }
+      present = take value else fail Difference { expected: "a value", found: none }
       some(apply_change(differ, present, change) catch e { fail e.held() })
     },
     on_invert: change => invert_change(differ, change),

@@ -51,11 +51,11 @@ fn Adjustment.inverse(self) -> Adjustment { Adjustment { ..self, before: @after,
 
 fn Adjustment.applied_to(self, found: Int) -> Int fails Difference {
   if found < @least() {
-    fail Difference { before: at_least(@least()), after: "{found}" }
+    fail Difference { expected: at_least(@least()), found: "{found}" }
   }
 
   if found > @greatest() {
-    fail Difference { before: at_most(@greatest()), after: "{found}" }
+    fail Difference { expected: at_most(@greatest()), found: "{found}" }
   }
 
   found + (@after - @before)
@@ -65,11 +65,11 @@ fn Adjustment.followed_by(self, later: Adjustment) -> Adjustment fails Differenc
   // The counts that a patch can leave are those that its inverse accepts.
   undo = @inverse()
   if undo.greatest() < later.least() {
-    fail Difference { before: at_least(later.least()), after: at_most(undo.greatest()) }
+    fail Difference { expected: at_least(later.least()), found: at_most(undo.greatest()) }
   }
 
   if undo.least() > later.greatest() {
-    fail Difference { before: at_most(later.greatest()), after: at_least(undo.least()) }
+    fail Difference { expected: at_most(later.greatest()), found: at_least(undo.least()) }
   }
 
   // The new example is the least count that gets through both, so it touches zero on the way.

@@ -18,7 +18,7 @@ pub fn leaf<T>(
     on_same: (a, b) => equal(a, b),
     on_apply: (value, patch) => {
       if not equal(patch.before, value) {
-        fail Difference { before: format(patch.before), after: format(value) }
+        fail Difference { expected: format(patch.before), found: format(value) }
       }
 
       patch.after
@@ -26,7 +26,7 @@ pub fn leaf<T>(
     on_invert: patch => Leaf { before: patch.after, after: patch.before },
     on_compose: (earlier, later) => {
       if not equal(later.before, earlier.after) {
-        fail Difference { before: format(later.before), after: format(earlier.after) }
+        fail Difference { expected: format(later.before), found: format(earlier.after) }
       }
 
       // This is kept even if the two are equal, so that it still refuses any other value.

@@ -75,13 +75,8 @@ fn push_edit<T, P>(edit edits: Items<T, P>, take step: ItemEdit<T, P>) {
 
 fn expect_size<T, P>(edits: [ItemEdit<T, P>], found: Int) fails Difference {
   expected = edits.sum(step => Int(step.size_before()))
-  if expected != found { fail size_conflict(expected, found) }
-}
-
-fn size_conflict(expected: Int, found: Int) -> Difference {
-  Difference {
-    before: expected.with_noun("item", "items"),
-    after: found.with_noun("item", "items"),
+  if expected != found {
+    fail Difference { expected: size_text(expected), found: size_text(found) }
   }
 }
 

@@ -142,10 +142,8 @@ fn apply_by_id<K: Key + Copy + Owned, T, C>(
 }
 
 fn id_conflict(take id: Text, take expected: Text?, take found: Text?) -> Difference {
-  Difference { steps_outward: [:key(id)], before: expected, after: found }
+  Difference { steps_outward: [:key(id)], expected, found }
 }
-
-fn id_at(id: Str, at: Int) -> Text { "{id} at {at}" }
 
 fn first_repeat<K: Key + Copy + Owned>(ids: [K]) -> K? {
   claim (result is none) == every j in 0..ids.size {
@@ -362,8 +360,8 @@ fn no_room<K: Key>(
 
   named = present + wanted.count((id, expected) => expected is not :absent and not left.has(id))
   Difference {
-    before: "at most {size.with_noun("id", "ids")}",
-    after: "{named} in the two patches",
+    expected: "at most {size.with_noun("id", "ids")}",
+    found: "{named} in the two patches",
   }
 }
 

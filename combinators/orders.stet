@@ -172,7 +172,7 @@ fn compose_orders<K>(
 
 // Makes a conflict at a position into one about the id that should be there.
 fn Difference.under_expected_id(take self) -> Difference {
-  if @steps_outward is [:index(at)] and @before is some(expected) and @after is some(found) {
+  if @steps_outward is [:index(at)] and @expected is some(expected) and @found is some(found) {
     return id_conflict(expected, id_at(expected, at), id_at(found, at))
   }
 

@@ -40,8 +40,8 @@ pub fn variant2<T, A, B, P1, P2>(
         rebuild(:second(apply_change(differ2, held, patch) catch e { fail e.under(:case(name2)) }))
       }
       (found, patch) => fail Difference {
-        before: case_expected_by(patch, name1, differ1, name2, differ2),
-        after: render_case(found, name1, differ1, name2, differ2).as_text(),
+        expected: case_expected_by(patch, name1, differ1, name2, differ2),
+        found: render_case(found, name1, differ1, name2, differ2).as_text(),
       }
     },
     on_invert: change => invert_case(change, differ1, differ2),
@@ -53,8 +53,8 @@ pub fn variant2<T, A, B, P1, P2>(
         :second(compose_change(differ2, a, b) catch e { fail e.under(:case(name2)) })
       }
       (a, b) => fail Difference {
-        before: case_expected_by(b, name1, differ1, name2, differ2),
-        after: case_expected_by(invert_case(a, differ1, differ2), name1, differ1, name2, differ2),
+        expected: case_expected_by(b, name1, differ1, name2, differ2),
+        found: case_expected_by(invert_case(a, differ1, differ2), name1, differ1, name2, differ2),
       }
     },
     on_report: (change, purpose) => match take change {

@@ -117,6 +117,8 @@ fn wait_in_order(edit waiting: List<(Size, Finding)>, depth: Size, take findings
   while take left.pop() is some(finding) { waiting.push((depth, finding)) }
 }
 
+// Makes a conflict from the findings of a diff, from the value that was expected to the one that
+// was found.
 fn first_difference(take findings: List<Finding>) -> Difference {
   claim terminates
 
@@ -130,28 +132,19 @@ fn first_difference(take findings: List<Finding>) -> Difference {
   loop {
     decreases weight(finding)
 
-    match take finding {
-      :here(before, after) | :placed(_, before, after) => {
-        return Difference { steps_outward: steps.reversed(), before, after }
-      }
-      :counted(before, after) => {
-        return Difference { steps_outward: steps.reversed(), before: "{before}", after: "{after}" }
-      }
-      :moved(id, from, to) => {
-        return Difference {
-          steps_outward: steps.reversed(),
-          before: id_at(id, from),
-          after: id_at(id, to),
-        }
-      }
-      :resized(before, after, _, _) => {
-        return Difference { ..size_conflict(before, after), steps_outward: steps.reversed() }
-      }
+    sides: (Text?, Text?) = match take finding {
+      :here(before, after) | :placed(_, before, after) => (before, after)
+      :counted(before, after) => ("{before}", "{after}")
+      :moved(id, from, to) => (id_at(id, from), id_at(id, to))
+      :resized(before, after, _, _) => (size_text(before), size_text(after))
       :under(step, first, rest) => {
         steps.push(step)
         finding = first_mismatch(first, rest)
+        continue
       }
     }
+
+    return Difference { steps_outward: steps.reversed(), expected: sides.0, found: sides.1 }
   }
 }
 

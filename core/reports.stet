@@ -23,15 +23,15 @@ pub data Line { change: Change, placement: Placement? = none }
 // Why a patch was refused. `expected` or `found` is none where that is the absence of a value.
 pub data Conflict { path: List<Step>, expected: Text?, found: Text? }
 
-// A conflict that's on its way out of the differs, each of which adds its step. `before` is what
-// was expected, and `after` is what was found.
+// A conflict that's on its way out of the differs, each of which adds its step.
 //
-// If exchanging those would make them untrue, `when_swapped` has the two to give instead. It's in a
-// Box since every level of a deep value keeps room on the stack for several Differences.
+// If exchanging `expected` and `found` would make them untrue, `when_swapped` has the two to give
+// instead. It's in a Box since every level of a deep value keeps room on the stack for several
+// Differences.
 type Difference {
   steps_outward: List<Step> = [],
-  before: Text?,
-  after: Text?,
+  expected: Text?,
+  found: Text?,
   when_swapped: Box<(Text?, Text?)>? = none,
 }
 
@@ -45,13 +45,18 @@ fn Difference.under(take self, step: Step) -> Difference {
 // none is written out, since a missing side would mean that the place isn't there.
 fn Difference.held(take self) -> Difference {
   if not @steps_outward.is_empty() { return self }
-  Difference { before: take @before else "none", after: take @after else "none" }
+  Difference { expected: take @expected else "none", found: take @found else "none" }
 }
 
 // For a conflict that was found by applying an inverse, whose sides are the other way round.
 fn Difference.swapped(take self) -> Difference {
-  (before, after) = if take @when_swapped is some(sides) { sides.value } else { (@after, @before) }
-  Difference { steps_outward: @steps_outward, before, after }
+  (expected, found) = if take @when_swapped is some(sides) {
+    sides.value
+  } else {
+    (@found, @expected)
+  }
+
+  Difference { steps_outward: @steps_outward, expected, found }
 }
 
 fn Difference.swapping_to(take self, take expected: Text?, take found: Text?) -> Difference {
@@ -59,8 +64,13 @@ fn Difference.swapping_to(take self, take expected: Text?, take found: Text?) ->
 }
 
 fn Difference.as_conflict(self) -> Conflict {
-  Conflict { path: @steps_outward.reversed(), expected: @before, found: @after }
+  Conflict { path: @steps_outward.reversed(), expected: @expected, found: @found }
 }
+
+// A list's size and an id's position, as one side of a conflict. They read the same whether the
+// list's own patch finds the conflict, or one that expects a whole value with the list inside.
+fn size_text(size: Int) -> Text { size.with_noun("item", "items") }
+fn id_at(id: Str, at: Int) -> Text { "{id} at {at}" }
 
 Change is Shown {
   fn text(self) -> Text {
