@@ -13,6 +13,7 @@ part core/jobs, core/findings, core/renderings, core/reports
 part combinators/leaves, combinators/records, combinators/wide_records, combinators/conversions
 part combinators/choices, combinators/counts, combinators/variants, combinators/wide_variants
 part combinators/maps, combinators/lists, combinators/orders, combinators/lists_by_id
+part combinators/id_composing
 part proofs/parts, proofs/moves, proofs/scripts
 part proofs/list_apply, proofs/list_compose, proofs/list_diff, proofs/list_laws
 part proofs/map_loops, proofs/map_laws, proofs/ids

@@ -2,6 +2,7 @@
 //
 // Unless an id is repeated, such a list is an order of ids and a map from each id to its item. A
 // patch has a half for each, so an edit knows nothing of positions, and a move nothing of content.
+// orders.stet has the half for the order, and id_composing.stet composes whole patches.
 
 part of delta
 
@@ -73,6 +74,9 @@ fn as_id_change<T, P>(take change: Optional<T, P>) -> IdChange<T, P> {
   }
 }
 
+// The rest of `list_by_id`. Several of its jobs need `ids` and `entry`, which are the differs of
+// the two halves. Those are closures, so the only way to give them names is to pass them to a
+// function.
 fn in_halves<K: Key + Copy + Owned, T: Copy, P>(
   take job: Job<List<T>, ItemsById<K, T, P>>,
   id_of: pure fn(T) -> K,
@@ -203,166 +207,6 @@ fn in_order<K: Key + Copy + Owned, T>(
   }
 
   items
-}
-
-fn compose_by_id<K: Key + Copy + Owned, T, P>(
-  take earlier: IdEdits<K, T, P>,
-  take later: IdEdits<K, T, P>,
-  format_id: pure fn(K) -> Text,
-  ids: Differ<K, Leaf<K>>,
-  entry: IdEntry<T, P>,
-) -> IdEdits<K, T, P> fails Difference {
-  only_edits = later.order is none and later.items.all((_, change) => change is :changed(_))
-  if only_edits and surely_has_room(earlier, later.items) {
-    return IdEdits {
-      order: earlier.order,
-      items: compose_entries(earlier.items, later.items, format_id, entry),
-    }
-  }
-
-  left = whereabouts(earlier, :after)
-  wanted = whereabouts(later, :before)
-  items = compose_entries(earlier.items, later.items, format_id, entry)
-  order = compose_orders(ids, earlier.order, later.order)
-
-  // Each half can follow. But one may need an id that the other has put elsewhere, or has no room
-  // for.
-  expect_whereabouts(left, wanted, format_id)
-  if order is some(steps) { expect_room(left, wanted, only_counted(steps), format_id) }
-  IdEdits { order, items: if only_edits { absent_first(items) } else { items } }
-}
-
-// Whether edits to these ids would pass `expect_room`. A long run of edits asks this for each one,
-// so it mustn't go through the earlier patch's items. It counts those that take no room instead.
-fn surely_has_room<K: Key + Copy + Owned, T, P>(
-  earlier: IdEdits<K, T, P>,
-  edited: Map<K, IdChange<T, P>>,
-) -> Bool {
-  order = earlier.order else return true
-  named = earlier.items.size + edited.count((id, _) => not earlier.items.has(id))
-  excess = named - only_counted(order)
-  if excess <= 0 { return true }
-
-  var placed_or_gone = Set<K>()
-  for step in order {
-    if id_after(step) is some(id) and (earlier.items.has(id) or edited.has(id)) {
-      placed_or_gone.add(id)
-    } else if step is :remove(id) and earlier.items.get(id) is some(:removed(_)) {
-      placed_or_gone.add(id)
-    }
-  }
-
-  for id, change in earlier.items {
-    if change is not :absent { break }
-    placed_or_gone.add(id)
-  }
-
-  excess <= placed_or_gone.size
-}
-
-// No order names an id that came and went, so `surely_has_room` only finds those that are first.
-fn absent_first<K: Key, T, P>(take items: Map<K, IdChange<T, P>>) -> Map<K, IdChange<T, P>> {
-  var pairs = items.into_list()
-  pairs.sort_by(pair => pair.1 is not :absent)
-  Map.of_pairs(pairs)
-}
-
-type Side = before | after
-type Whereabouts = absent | somewhere | at(Int)
-
-// What a patch says of each id that it names, in the list on one side of it.
-fn whereabouts<K: Key + Copy + Owned, T, P>(
-  edits: IdEdits<K, T, P>,
-  side: Side,
-) -> Map<K, Whereabouts> {
-  var known = Map<K, Whereabouts>()
-  for id, change in edits.items {
-    is_absent = if side == :before {
-      change is :added(_) | :absent
-    } else {
-      change is :removed(_) | :absent
-    }
-
-    known[id] = if is_absent { :absent } else { :somewhere }
-  }
-
-  order = edits.order else return known
-  Positions { before, after } = positions_in(order)
-  for id, at in if side == :before { before } else { after } { known[id] = :at(at) }
-  known
-}
-
-fn expect_whereabouts<K: Key>(
-  left: Map<K, Whereabouts>,
-  wanted: Map<K, Whereabouts>,
-  format_id: pure fn(K) -> Text,
-) fails Difference {
-  for id, expected in wanted {
-    found = left.get(id) else continue
-    if found == expected or (found, expected) is (:somewhere, :at(_)) | (:at(_), :somewhere) {
-      continue
-    }
-
-    name = format_id(id)
-    fail id_conflict(name, expected.as_text(name), found.as_text(name))
-  }
-}
-
-fn Whereabouts.as_text(self, id: Str) -> Text? {
-  match self {
-    :absent => none
-    :somewhere => "a value"
-    :at(at) => id_at(id, at)
-  }
-}
-
-// An id that neither patch gives a position has to be one of the items that they only count.
-fn expect_room<K: Key>(
-  left: Map<K, Whereabouts>,
-  wanted: Map<K, Whereabouts>,
-  counted: Int,
-  format_id: pure fn(K) -> Text,
-) fails Difference {
-  var used = 0
-  for id, found in left {
-    if found is not :somewhere or wanted.get(id) is some(:at(_)) { continue }
-    if used >= counted { fail no_room(id, left, wanted, counted, format_id) }
-    used += 1
-  }
-
-  for id, expected in wanted {
-    if expected is not :somewhere or left.has(id) { continue }
-    if used >= counted { fail no_room(id, left, wanted, counted, format_id) }
-    used += 1
-  }
-}
-
-// The id that's left over is only to blame if one patch names all of the list's items without it.
-// Otherwise it could be any of the others that isn't there.
-fn no_room<K: Key>(
-  extra: K,
-  left: Map<K, Whereabouts>,
-  wanted: Map<K, Whereabouts>,
-  counted: Int,
-  format_id: pure fn(K) -> Text,
-) -> Difference {
-  size = counted
-    + left.count((_, found) => found is :at(_))
-    + wanted.count((id, expected) => expected is :at(_) and left.get(id) is not some(:at(_)))
-  if not wanted.has(extra) and wanted.count((_, expected) => expected is not :absent) == size {
-    return id_conflict(format_id(extra), none, "a value")
-  }
-
-  present = left.count((_, found) => found is not :absent)
-  if not left.has(extra) and present == size {
-    return id_conflict(format_id(extra), "a value", none)
-  }
-
-  named = present + wanted.count((id, expected) => expected is not :absent and not left.has(id))
-  Difference {
-    expected: "at most {size.with_noun("id", "ids")}",
-    found: "{named} in the two patches",
-  }
 }
 
 fn report_by_id<K: Key + Copy + Owned, T, P>(

@@ -211,11 +211,6 @@ fn positions_in<K: Key + Copy + Owned>(order: [ItemEdit<K, Leaf<K>>]) -> Positio
   positions
 }
 
-// How many items a patch keeps without naming them.
-fn only_counted<K>(order: [ItemEdit<K, Leaf<K>>]) -> Int {
-  order.sum(step => if step is :keep(count) { Int(count) } else { 0 })
-}
-
 // The net change to each id that comes, goes or moves.
 fn placements_in<K: Key + Copy + Owned>(order: [ItemEdit<K, Leaf<K>>]) -> Map<K, Placement> {
   positions = positions_in(order)

@@ -27,13 +27,11 @@ test "the quick check for room says what the full one does, once absent ids are 
     }
   }
 
-  wanted = whereabouts(IdEdits { order: none, items: edited }, :before)
+  later = IdEdits { order: none, items: edited }
   for order in small_orders(3) {
     earlier = IdEdits { order, items }
     var has_room = true
-    expect_room(whereabouts(earlier, :after), wanted, only_counted(order), hide) catch _ {
-      has_room = false
-    }
+    list_between(earlier, later).expect_room(room_in(order), hide) catch _ { has_room = false }
 
     expect has_room or not surely_has_room(earlier, edited)
 
