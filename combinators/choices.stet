@@ -1,9 +1,12 @@
-// Values that are in one of several cases: optionals, and what variants have in common with them.
+// Patches that either replace a whole value or change what's inside it. `choice` does the
+// replacing for every combinator that has such a patch, and `optional` is the simplest of those.
 
 part of delta
 
-// The patch for an optional, a variant or a count. It either replaces the whole value, and expects
-// all of it, or changes what's inside a case that stays the same.
+// The patch for an optional, a variant, a count or a list by id. It either replaces the whole
+// value, and expects all of it, or changes what's inside. A diff replaces an optional or a variant
+// whose case changes, a count to or from a negative number, and a list to or from one that repeats
+// an id.
 pub type Choice<T, P> = replaced(before: T, after: T) | changed(P)
 
 pub type Optional<T, P> = Choice<T?, P>
@@ -39,8 +42,8 @@ pub fn optional<T, P>(
 }
 
 // Like `answer`, but deals with `:replaced`, so that the functions only see what `:changed` holds.
-// `on_diff` has to return `:replaced` just when the cases differ, and `on_render` returns none for
-// the absence of a value.
+// `on_diff` has to return `:replaced` just when the values differ in a way that `:changed` can't
+// express, and that's reported as one line. `on_render` returns none for the absence of a value.
 fn choice<T, P>(
   take job: Job<T, Choice<T, P>>,
   on_diff: pure fn(take T, take T, Purpose) -> Choice<T, P>?,
@@ -58,10 +61,7 @@ fn choice<T, P>(
     on_same,
     on_apply: (value, patch) => match take patch {
       :replaced(before, after) => {
-        if take compare(before, value, :ordinary, on_diff, on_report, on_render) is some(findings) {
-          fail first_difference(findings)
-        }
-
+        expect_whole(before, value, on_diff, on_report, on_render)
         after
       }
       :changed(change) => on_apply(value, change)
@@ -79,11 +79,7 @@ fn choice<T, P>(
         :replaced(start, end)
       }
       (:replaced(start, middle), :replaced(expected, end)) => {
-        if take compare(expected, middle, :ordinary, on_diff, on_report, on_render)
-            is some(findings) {
-          fail first_difference(findings)
-        }
-
+        expect_whole(expected, middle, on_diff, on_report, on_render)
         :replaced(start, end)
       }
     },
@@ -101,8 +97,19 @@ fn choice<T, P>(
   )
 }
 
+fn expect_whole<T, P>(
+  take expected: T,
+  take found: T,
+  on_diff: pure fn(take T, take T, Purpose) -> Choice<T, P>?,
+  on_report: pure fn(take P, Purpose) -> List<Finding>,
+  on_render: pure fn(take T) -> Rendering?,
+) fails Difference {
+  findings = take compare(expected, found, :ordinary, on_diff, on_report, on_render) else return
+  fail first_difference(findings)
+}
+
 // Lists the differences between two whole values, or returns none if they're the same. The two
-// sides of a composed `:replaced` may be in the same case, or even be equal.
+// sides of a composed `:replaced` may differ only inside, or even be equal.
 fn compare<T, P>(
   take before: T,
   take after: T,

@@ -102,7 +102,7 @@ fn diff_items<T: Copy, P>(
   differ: Differ<T, P>,
   take before: List<T>,
   take after: List<T>,
-  purpose: Purpose = :ordinary,
+  purpose: Purpose,
 ) -> Items<T, P> {
   var olds = take before, news = take after, same_at_end = 0
   while olds.size != news.size

@@ -73,7 +73,7 @@ fn diff_entries<K: Key + Copy, V, C>(
   take before: Map<K, V>,
   take after: Map<K, V>,
   entry: Differ<V?, C>,
-  purpose: Purpose = :ordinary,
+  purpose: Purpose,
 ) -> Map<K, C> {
   var patch = Map<K, C>(), unmatched = take after
   for (key, value) in take before.into_list() {

@@ -47,27 +47,29 @@ proof fn compares_each_item(part: Part, a: List<Value>, b: List<Value>) {
 }
 
 proof fn diff_trims(part: Part, a: List<Value>, b: List<Value>, n: Int) {
-  require 0 <= n, diff_items<Value, Patch>.given(part, a, b).loop(1).reaches(n)
+  require 0 <= n, diff_items<Value, Patch>.given(part, a, b, :ordinary).loop(1).reaches(n)
   claim end_the_same(part, a, b, n)
-    and diff_items<Value, Patch>.given(part, a, b).loop(1).after(n).same_at_end == n
-    and diff_items<Value, Patch>.given(part, a, b).loop(1).after(n).olds == a[..a.size - n]
-    and diff_items<Value, Patch>.given(part, a, b).loop(1).after(n).news == b[..b.size - n]
+    and diff_items<Value, Patch>.given(part, a, b, :ordinary).loop(1).after(n).same_at_end == n
+    and diff_items<Value, Patch>.given(part, a, b, :ordinary).loop(1).after(n).olds
+      == a[..a.size - n]
+    and diff_items<Value, Patch>.given(part, a, b, :ordinary).loop(1).after(n).news
+      == b[..b.size - n]
 
   if n > 0 { diff_trims(part, a, b, n - 1) }
 }
 
 proof fn diff_pairs(part: Part, a: List<Value>, b: List<Value>, n: Int) {
-  require 0 <= n, diff_items<Value, Patch>.given(part, a, b).loop(2).reaches(n)
+  require 0 <= n, diff_items<Value, Patch>.given(part, a, b, :ordinary).loop(2).reaches(n)
 
-  spec at_end = diff_items<Value, Patch>.given(part, a, b).loop(1).passes()
-  spec olds = diff_items<Value, Patch>.given(part, a, b).loop(1).after(at_end).olds
-  spec news = diff_items<Value, Patch>.given(part, a, b).loop(1).after(at_end).news
-  spec unread = diff_items<Value, Patch>.given(part, a, b).loop(2).after(n).news
+  spec at_end = diff_items<Value, Patch>.given(part, a, b, :ordinary).loop(1).passes()
+  spec olds = diff_items<Value, Patch>.given(part, a, b, :ordinary).loop(1).after(at_end).olds
+  spec news = diff_items<Value, Patch>.given(part, a, b, :ordinary).loop(1).after(at_end).news
+  spec unread = diff_items<Value, Patch>.given(part, a, b, :ordinary).loop(2).after(n).news
   claim holds_the_rest(unread, news)
     and unread.size == max(news.size - n, 0)
     and pairs_up(
       part,
-      moves(diff_items<Value, Patch>.given(part, a, b).loop(2).after(n).edits),
+      moves(diff_items<Value, Patch>.given(part, a, b, :ordinary).loop(2).after(n).edits),
       n,
       olds,
       news,
@@ -75,23 +77,23 @@ proof fn diff_pairs(part: Part, a: List<Value>, b: List<Value>, n: Int) {
 
   if n == 0 { return }
   diff_pairs(part, a, b, n - 1)
-  prove moves(diff_items<Value, Patch>.given(part, a, b).loop(2).after(n).edits)
-    == moves(diff_items<Value, Patch>.given(part, a, b).loop(2).after(n - 1).edits)
+  prove moves(diff_items<Value, Patch>.given(part, a, b, :ordinary).loop(2).after(n).edits)
+    == moves(diff_items<Value, Patch>.given(part, a, b, :ordinary).loop(2).after(n - 1).edits)
       + [move_at(part, olds, news, n - 1)]
 }
 
 proof fn diff_inserts(part: Part, a: List<Value>, b: List<Value>, n: Int) {
-  require 0 <= n, diff_items<Value, Patch>.given(part, a, b).loop(3).reaches(n)
+  require 0 <= n, diff_items<Value, Patch>.given(part, a, b, :ordinary).loop(3).reaches(n)
 
-  spec at_end = diff_items<Value, Patch>.given(part, a, b).loop(1).passes()
-  spec olds = diff_items<Value, Patch>.given(part, a, b).loop(1).after(at_end).olds
-  spec news = diff_items<Value, Patch>.given(part, a, b).loop(1).after(at_end).news
-  spec unread = diff_items<Value, Patch>.given(part, a, b).loop(3).after(n).news
+  spec at_end = diff_items<Value, Patch>.given(part, a, b, :ordinary).loop(1).passes()
+  spec olds = diff_items<Value, Patch>.given(part, a, b, :ordinary).loop(1).after(at_end).olds
+  spec news = diff_items<Value, Patch>.given(part, a, b, :ordinary).loop(1).after(at_end).news
+  spec unread = diff_items<Value, Patch>.given(part, a, b, :ordinary).loop(3).after(n).news
   claim holds_the_rest(unread, news)
     and unread.size == max(news.size - olds.size, 0) - n
     and pairs_up(
       part,
-      moves(diff_items<Value, Patch>.given(part, a, b).loop(3).after(n).edits),
+      moves(diff_items<Value, Patch>.given(part, a, b, :ordinary).loop(3).after(n).edits),
       olds.size + n,
       olds,
       news,
@@ -106,21 +108,21 @@ proof fn diff_inserts(part: Part, a: List<Value>, b: List<Value>, n: Int) {
 }
 
 proof fn diff_keeps_the_end(part: Part, a: List<Value>, b: List<Value>, n: Int) {
-  require 0 <= n, diff_items<Value, Patch>.given(part, a, b).loop(4).reaches(n)
+  require 0 <= n, diff_items<Value, Patch>.given(part, a, b, :ordinary).loop(4).reaches(n)
 
-  spec at_end = diff_items<Value, Patch>.given(part, a, b).loop(1).passes()
-  spec olds = diff_items<Value, Patch>.given(part, a, b).loop(1).after(at_end).olds
-  spec news = diff_items<Value, Patch>.given(part, a, b).loop(1).after(at_end).news
+  spec at_end = diff_items<Value, Patch>.given(part, a, b, :ordinary).loop(1).passes()
+  spec olds = diff_items<Value, Patch>.given(part, a, b, :ordinary).loop(1).after(at_end).olds
+  spec news = diff_items<Value, Patch>.given(part, a, b, :ordinary).loop(1).after(at_end).news
   claim pairs_up(
     part,
-    moves(diff_items<Value, Patch>.given(part, a, b).loop(4).after(n).edits),
+    moves(diff_items<Value, Patch>.given(part, a, b, :ordinary).loop(4).after(n).edits),
     max(olds.size, news.size) + n,
     olds,
     news,
   )
 
   if n == 0 {
-    diff_inserts(part, a, b, diff_items<Value, Patch>.given(part, a, b).loop(3).passes())
+    diff_inserts(part, a, b, diff_items<Value, Patch>.given(part, a, b, :ordinary).loop(3).passes())
     return
   }
 
@@ -128,13 +130,12 @@ proof fn diff_keeps_the_end(part: Part, a: List<Value>, b: List<Value>, n: Int) 
 }
 
 proof fn diff_follows_model(part: Part, a: List<Value>, b: List<Value>) {
-  claim if diff_items(part, a, b) returns edits {
-    is_diff(part, moves(edits), a, b, diff_items<Value, Patch>.given(part, a, b).loop(1).passes())
-      and (a.size != b.size or diff_items<Value, Patch>.given(part, a, b).loop(1).passes() == 0)
+  spec at_end = diff_items<Value, Patch>.given(part, a, b, :ordinary).loop(1).passes()
+  claim if diff_items(part, a, b, :ordinary) returns edits {
+    is_diff(part, moves(edits), a, b, at_end) and (a.size != b.size or at_end == 0)
   }
 
-  if diff_items(part, a, b) returns _ {
-    spec at_end = diff_items<Value, Patch>.given(part, a, b).loop(1).passes()
+  if diff_items(part, a, b, :ordinary) returns _ {
     diff_trims(part, a, b, at_end)
     diff_keeps_the_end(part, a, b, at_end)
   }

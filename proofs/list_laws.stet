@@ -95,8 +95,8 @@ internal proof fn list_reaches(part: Part, kind: Kind, a: List<Value>, b: List<V
     b,
   )
 
-  if diff_items(part, a, b) returns edits {
-    spec at_end = diff_items<Value, Patch>.given(part, a, b).loop(1).passes()
+  if diff_items(part, a, b, :ordinary) returns edits {
+    spec at_end = diff_items<Value, Patch>.given(part, a, b, :ordinary).loop(1).passes()
     diff_follows_model(part, a, b)
     diff_leads(part, kind, moves(edits), a, b, at_end)
     diff_keeps_the_same(part, kind, moves(edits), a, b, at_end)

@@ -141,7 +141,8 @@ internal proof fn list_reports(part: Part, a: List<Value>, b: List<Value>) {
   require laws.reports_all(part)
   claim laws.reports<List<Value>, List<Edit>>(job => list(job, part), a, b)
 
-  if diff_items(part, a, b) returns edits and report_items(part, edits, :ordinary) returns _ {
+  if diff_items(part, a, b, :ordinary) returns edits
+      and report_items(part, edits, :ordinary) returns _ {
     diff_follows_model(part, a, b)
     diff_grows(part, a, b, :ordinary)
     report_so_far(part, edits, edits.size)
@@ -169,7 +170,7 @@ internal proof fn by_key_reports(entry: Entry, order: Order, a: Table, b: Table)
   require laws.reports_all(entry)
   claim laws.reports<Table, Slots>(job => by_key(job, order, hide, entry), a, b)
 
-  if diff_entries(a, b, entry) returns patch
+  if diff_entries(a, b, entry, :ordinary) returns patch
       and in_key_order(patch, order) returns pairs
       and not patch.is_empty()
       and report_entries(patch, order, hide, entry, :ordinary) returns listed {

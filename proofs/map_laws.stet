@@ -61,7 +61,7 @@ proof fn by_key_reaches(entry: Entry, kind: EntryKind, order: Order, a: Table, b
     b,
   )
 
-  if diff_entries(a, b, entry) returns patch {
+  if diff_entries(a, b, entry, :ordinary) returns patch {
     prove every key: Int {
       key_reaches(entry, kind, a.get(key), b.get(key), patch.get(key))
     } by {

@@ -141,11 +141,13 @@ proof fn compare_entries_so_far(entry: Entry, a: Table, b: Table, n: Int, key: I
 }
 
 proof fn diff_old_keys(entry: Entry, a: Table, b: Table, n: Int, key: Int) {
-  require 0 <= n <= a.size, diff_entries<Int, Value, Slot>.given(a, b, entry).loop(1).reaches(n)
+  require 0 <= n <= a.size,
+    diff_entries<Int, Value, Slot>.given(a, b, entry, :ordinary).loop(1).reaches(n)
 
-  spec slot = diff_entries<Int, Value, Slot>.given(a, b, entry).loop(1).after(n).patch.get(key)
+  spec slot =
+    diff_entries<Int, Value, Slot>.given(a, b, entry, :ordinary).loop(1).after(n).patch.get(key)
   spec unmatched =
-    diff_entries<Int, Value, Slot>.given(a, b, entry).loop(1).after(n).unmatched.get(key)
+    diff_entries<Int, Value, Slot>.given(a, b, entry, :ordinary).loop(1).after(n).unmatched.get(key)
   claim if is_done(a, n, key) {
     diffs_to(entry, a.get(key), b.get(key), slot) and unmatched is none
   } else {
@@ -158,11 +160,15 @@ proof fn diff_old_keys(entry: Entry, a: Table, b: Table, n: Int, key: Int) {
 }
 
 proof fn diff_adds_key(entry: Entry, a: Table, b: Table, n: Int, key: Int) {
-  require 0 <= n, diff_entries<Int, Value, Slot>.given(a, b, entry).loop(2).reaches(n + 1)
+  require 0 <= n,
+    diff_entries<Int, Value, Slot>.given(a, b, entry, :ordinary).loop(2).reaches(n + 1)
 
-  spec added = diff_entries<Int, Value, Slot>.given(a, b, entry).loop(1).after(a.size).unmatched
-  spec was = diff_entries<Int, Value, Slot>.given(a, b, entry).loop(2).after(n).patch.get(key)
-  spec now = diff_entries<Int, Value, Slot>.given(a, b, entry).loop(2).after(n + 1).patch.get(key)
+  spec added =
+    diff_entries<Int, Value, Slot>.given(a, b, entry, :ordinary).loop(1).after(a.size).unmatched
+  spec was =
+    diff_entries<Int, Value, Slot>.given(a, b, entry, :ordinary).loop(2).after(n).patch.get(key)
+  spec now =
+    diff_entries<Int, Value, Slot>.given(a, b, entry, :ordinary).loop(2).after(n + 1).patch.get(key)
   claim n < added.size
   claim if added.into_list()[n].0 != key { now == was }
   claim if added.into_list()[n].0 == key and was is none {
@@ -171,10 +177,12 @@ proof fn diff_adds_key(entry: Entry, a: Table, b: Table, n: Int, key: Int) {
 }
 
 proof fn diff_new_keys(entry: Entry, a: Table, b: Table, n: Int, key: Int) {
-  require 0 <= n, diff_entries<Int, Value, Slot>.given(a, b, entry).loop(2).reaches(n)
+  require 0 <= n, diff_entries<Int, Value, Slot>.given(a, b, entry, :ordinary).loop(2).reaches(n)
 
-  spec added = diff_entries<Int, Value, Slot>.given(a, b, entry).loop(1).after(a.size).unmatched
-  spec slot = diff_entries<Int, Value, Slot>.given(a, b, entry).loop(2).after(n).patch.get(key)
+  spec added =
+    diff_entries<Int, Value, Slot>.given(a, b, entry, :ordinary).loop(1).after(a.size).unmatched
+  spec slot =
+    diff_entries<Int, Value, Slot>.given(a, b, entry, :ordinary).loop(2).after(n).patch.get(key)
   claim if a.has(key) or is_done(added, n, key) {
     diffs_to(entry, a.get(key), b.get(key), slot)
   } else {
@@ -189,17 +197,17 @@ proof fn diff_new_keys(entry: Entry, a: Table, b: Table, n: Int, key: Int) {
 }
 
 proof fn diffs_each_key(entry: Entry, a: Table, b: Table, key: Int) {
-  claim if diff_entries(a, b, entry) returns patch {
+  claim if diff_entries(a, b, entry, :ordinary) returns patch {
     diffs_to(entry, a.get(key), b.get(key), patch.get(key))
   }
 
-  if diff_entries(a, b, entry) returns _ {
+  if diff_entries(a, b, entry, :ordinary) returns _ {
     diff_old_keys(entry, a, b, a.size, key)
     diff_new_keys(
       entry,
       a,
       b,
-      diff_entries<Int, Value, Slot>.given(a, b, entry).loop(2).passes(),
+      diff_entries<Int, Value, Slot>.given(a, b, entry, :ordinary).loop(2).passes(),
       key,
     )
   }
