@@ -5,6 +5,7 @@
 import delta { Answer, Entries, Items, ItemsById, Job, Leaf, OneOf4, Optional, Record2, Variant4 }
 import delta { apply, compose, diff, invert, report }
 import tasks
+import ./timing { Timer }
 
 data Level { label: Text, below: Below = :next(none) }
 
@@ -153,33 +154,19 @@ fn reshapes(from: (Int, Int), to: (Int, Int)) -> Bool {
 
 const shapes: List<(Int, Int)> = [(1, 2), (2, 1), (2, 2), (2, 3), (3, 2), (1, 9), (9, 1)]
 
-fn passes(name: Str, work: concurrent fn() -> Bool fails delta.Conflict) -> Bool {
-  started = Clock.monotonic()
-  limits = tasks.Limits { cpu: :total(4s), memory: 512 << 20 }
-  is_right = tasks.isolated(limits: limits, work) catch e {
-    Console.print("{name}: {e}")
-    return false
-  }
-
-  Console.print(
-    "{name}: {if is_right { "right" } else { "wrong" }} in {Clock.monotonic() - started}"
-  )
-  is_right
-}
-
 fn main() -> u8 {
-  var code: u8 = 0
+  var timer = Timer { limits: tasks.Limits { cpu: :total(4s), memory: 512 << 20 } }
   for operation in Operation.all {
     for route in Route.all {
-      if not passes("{operation} by {route}", () => is_done_right(operation, route)) { code = 1 }
+      timer.check("{operation} by {route}", () => is_done_right(operation, route))
     }
   }
 
   for from in shapes {
     for to in shapes {
-      if not passes("reshape {from} to {to}", () => reshapes(from, to)) { code = 1 }
+      timer.check("reshape {from} to {to}", () => reshapes(from, to))
     }
   }
 
-  code
+  timer.exit_code
 }

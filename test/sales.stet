@@ -4,6 +4,7 @@
 import delta { Answer, Count, ItemsById, Job, Leaf, Record2, apply, compose, diff, report_lines }
 import random
 import tasks
+import ./timing { Timer }
 
 data Part { name: Text, stock: Int = 100 }
 type ShelfPatch = ItemsById<Text, Part, Record2<Leaf<Text>, Count>>
@@ -92,31 +93,18 @@ fn sells_among(events: [Event], size: Int, seed: Int) -> Bool {
   apply(shelf, opening(size), day.patch) == day.parts
 }
 
-fn passes(name: Str, work: concurrent fn() -> Bool fails delta.Conflict) -> Bool {
-  started = Clock.monotonic()
-  is_right = tasks.isolated(limits: tasks.Limits { cpu: :total(40s) }, work) catch e {
-    Console.print("{name}: {e}")
-    return false
-  }
-
-  Console.print(
-    "{name}: {if is_right { "right" } else { "wrong" }} in {Clock.monotonic() - started}"
-  )
-  is_right
-}
-
 fn main() -> u8 {
-  var code: u8 = 0
+  var timer = Timer { limits: tasks.Limits { cpu: :total(40s) } }
   for rounds in 1..=2 {
-    if not passes("{rounds} of each", () => sells_after_an_addition(100_000, rounds)) { code = 1 }
+    timer.check("{rounds} of each", () => sells_after_an_addition(100_000, rounds))
   }
 
   busy = [Event.comes] + List.filled(10, Event.goes) + List.filled(10, Event.moves)
-  if not passes("a busy day", () => sells_among(busy, 100_000, seed: 0)) { code = 1 }
+  timer.check("a busy day", () => sells_among(busy, 100_000, seed: 0))
 
   for seed, event in Event.all {
-    if not passes("a part {event}", () => sells_among([event; 3], 50_000, seed)) { code = 1 }
+    timer.check("a part {event}", () => sells_among([event; 3], 50_000, seed))
   }
 
-  code
+  timer.exit_code
 }

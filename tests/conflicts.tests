@@ -16,7 +16,13 @@ fn mark(take job: Job<Point?, MarkPatch>) -> Answer<Point?, MarkPatch> { optiona
 
 // The patch from `expected` to `next` meets `found`, both as a value and as what another patch has
 // made of `start`. Returns the conflict, which has to be the same both ways.
-fn clash<T: Copy, P: Copy>(differ: Differ<T, P>, start: T, found: T, expected: T, next: T) -> Text {
+fn conflict_both_ways<T: Copy, P: Copy>(
+  differ: Differ<T, P>,
+  start: T,
+  found: T,
+  expected: T,
+  next: T,
+) -> Text {
   patch = diff(differ, expected, next)
   _ = apply(differ, found, patch) catch conflict {
     expect compose(differ, diff(differ, start, found), patch) fails other and other == conflict
@@ -27,13 +33,13 @@ fn clash<T: Copy, P: Copy>(differ: Differ<T, P>, start: T, found: T, expected: T
 }
 
 test "a conflict names the field that it's in" {
-  expect clash(point, (0, 0), (1, 0), (2, 0), (3, 0)) == "x: expected 2, but found 1"
-  expect clash(point, (0, 0), (0, 1), (0, 2), (0, 3)) == "y: expected 2, but found 1"
+  expect conflict_both_ways(point, (0, 0), (1, 0), (2, 0), (3, 0)) == "x: expected 2, but found 1"
+  expect conflict_both_ways(point, (0, 0), (0, 1), (0, 2), (0, 3)) == "y: expected 2, but found 1"
 }
 
 test "of several mismatches, a conflict names the first" {
-  expect clash(point, (0, 0), (1, 1), (2, 2), (3, 3)) == "x: expected 2, but found 1"
-  expect clash(mark, none, (1, 1), (2, 2), none) == "x: expected 2, but found 1"
+  expect conflict_both_ways(point, (0, 0), (1, 1), (2, 2), (3, 3)) == "x: expected 2, but found 1"
+  expect conflict_both_ways(mark, none, (1, 1), (2, 2), none) == "x: expected 2, but found 1"
 }
 
 type Side = OneOf2<Int, Int>
@@ -44,8 +50,9 @@ fn side(take job: Job<Side, SidePatch>) -> Answer<Side, SidePatch> {
 }
 
 test "a conflict names the case that it's in" {
-  expect clash(side, :first(0), :first(1), :first(2), :first(3)) == "left: expected 2, but found 1"
-  expect clash(side, :second(0), :second(1), :second(2), :second(3))
+  expect conflict_both_ways(side, :first(0), :first(1), :first(2), :first(3))
+    == "left: expected 2, but found 1"
+  expect conflict_both_ways(side, :second(0), :second(1), :second(2), :second(3))
     == "right: expected 2, but found 1"
 }
 
@@ -66,7 +73,8 @@ fn loose(take job: Job<Loose, LoosePatch>) -> Answer<Loose, LoosePatch> {
 }
 
 test "a nameless case is described by the value that a patch expects or leaves" {
-  expect clash(loose, :second(none), :second(5), :first(2), :first(3)) == "expected 2, but found 5"
-  expect clash(loose, :first(0), :first(1), :second(none), :second(3))
+  expect conflict_both_ways(loose, :second(none), :second(5), :first(2), :first(3))
+    == "expected 2, but found 5"
+  expect conflict_both_ways(loose, :first(0), :first(1), :second(none), :second(3))
     == "expected none, but found 1"
 }

@@ -3,8 +3,9 @@
 
 import delta { Answer, Count, Entries, Items, Job, Optional }
 import delta { compose, count, diff, invert, report }
+import ./helpers { refusal }
 import ./laws { applied, check_laws }
-import ./stocks { Part, bolts, refusal, shelf }
+import ./stocks { Part, bolts, shelf }
 
 const largest = Int.max_value()
 

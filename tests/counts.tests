@@ -1,6 +1,7 @@
 import delta { Answer, Change, Count, Items, Job, Record2 }
 import delta { apply, changes, compose, count, diff, invert, report, show }
-import ./stocks { Part, PartPatch, ShelfPatch, bolts, refusal, restock, shelf, stocked }
+import ./helpers { refusal }
+import ./stocks { Part, PartPatch, ShelfPatch, bolts, restock, shelf, stocked }
 
 const largest = Int.max_value()
 

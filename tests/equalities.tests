@@ -2,19 +2,12 @@
 // tried on words that differ but are shown alike, and on words that are the same but aren't.
 
 import delta { Answer, Conflict, Differ, Entries, Items, Job, Leaf, OneOf3, Optional, Record3 }
-import delta { Variant3, apply, compose, diff, leaf, list, optional, record3, report }
+import delta { Variant3, apply, compose, diff, list, optional, record3, report }
 import delta { text_map, variant3 }
 import ./laws { check_laws }
+import ./samples { host_name, password }
 
 type Word = Leaf<Text>
-
-fn password(take job: Job<Text, Word>) -> Answer<Text, Word> {
-  leaf(job, (a, b) => a == b, _ => "***")
-}
-
-fn host_name(take job: Job<Text, Word>) -> Answer<Text, Word> {
-  leaf(job, (a, b) => a.equals_no_case_ascii(b), name => name)
-}
 
 type Kind = hidden | without_case
 

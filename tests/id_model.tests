@@ -1,7 +1,8 @@
-// Checks `list_by_id` against a slow model of the rules in NOTES.md, and against the laws.
+// Checks `list_by_id` against a slow model of its documented rules, and against the laws.
 
 import delta { Placement, apply, compose, diff, invert, report_lines }
 import ./agendas { Task, Tasks, TasksPatch, agenda, listed, reorder, tick }
+import ./helpers { arrangements, check_undone_moves, refusal_to_compose }
 import ./laws { applied, check_composition, check_laws }
 
 fn ids(items: Tasks) -> List<Int> { items.map(item => item.id) }
@@ -102,17 +103,6 @@ fn check_diff(before: Tasks, after: Tasks, others: [Tasks]) {
   expect summary(invert(agenda, patch)) == summary_by_hand(after, before, stay)
 }
 
-// Every list of up to `size` of these ids, none of them twice.
-pub fn arrangements(left: List<Int>, size: Int) -> List<List<Int>> {
-  var all: List<List<Int>> = [[]]
-  if size == 0 { return all }
-  for id in left {
-    all += arrangements(left.filter(other => other != id), size - 1).map(rest => [id] + rest)
-  }
-
-  all
-}
-
 // Renaming the ids would turn any other old list into one of these.
 test "every small patch does what the model says, on every small list" {
   before = listed(List.filled_by(each(0..=4), at => at + 1))
@@ -195,19 +185,6 @@ test "a composed patch reports each item's net change" (actions: [Action; 6]) {
   }
 }
 
-fn moves(patch: TasksPatch?) -> List<(Text, Int, Int)> {
-  summary(patch).filter_map(line => {
-    if line.1 is some(:moved(from, to)) { some((line.0, from, to)) } else { none }
-  })
-}
-
-// A patch's inverse reports the same items as moved, with their positions swapped.
-pub fn check_undone_moves(patch: TasksPatch?) {
-  inverse = invert(agenda, patch)
-  expect moves(inverse) == moves(patch).map(((id, from, to)) => (id, to, from))
-  expect moves(invert(agenda, inverse)) == moves(patch)
-}
-
 test "the inverse of any two reorders of four items moves the same ones" {
   orders = arrangements([1, 2, 3, 4], 4).filter(order => order.size == 4)
   middle = orders[each(0..orders.size)]
@@ -215,7 +192,7 @@ test "the inverse of any two reorders of four items moves the same ones" {
     first = reorder([1, 2, 3, 4], middle)
     second = reorder(middle, end)
     both = compose(agenda, first, second)
-    check_undone_moves(both)
+    check_undone_moves(agenda, both)
 
     // And it accepts just what undoing each in turn does.
     in_turn = compose(agenda, invert(agenda, second), invert(agenda, first))
@@ -231,7 +208,7 @@ test "so does the inverse of any run of a session's patches" (actions: [Action; 
     var both: TasksPatch? = none
     for at in start + 1..all.size {
       both = compose(agenda, both, diff(agenda, all[at - 1], all[at]))
-      check_undone_moves(both)
+      check_undone_moves(agenda, both)
     }
   }
 }
@@ -269,12 +246,7 @@ test "two patches compose just if some list would accept them in turn" {
     middles = lists.filter_map(items => applied(agenda, items, earlier))
     for later in laters {
       can_follow = middles.any(items => applied(agenda, items, later) is not none)
-      expect composes(earlier, later) == can_follow
+      expect (refusal_to_compose(agenda, earlier, later) == "composed") == can_follow
     }
   }
-}
-
-fn composes(earlier: TasksPatch?, later: TasksPatch?) -> Bool {
-  _ = compose(agenda, earlier, later) catch _ { return false }
-  true
 }

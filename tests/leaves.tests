@@ -1,7 +1,6 @@
-import delta {
-  Answer, Conflict, Job, Leaf, apply, compose, diff, float, invert, plain, report, text,
-}
+import delta { Conflict, Leaf, apply, compose, diff, float, invert, plain, report, text }
 import ./laws { check_laws }
+import ./samples { host_name, password }
 
 test "a leaf's patch carries what it replaces" {
   patch = diff<Int, Leaf<Int>>(plain, 1, 2)
@@ -34,19 +33,11 @@ test "a NaN can be replaced, and the sign of a zero isn't lost" {
   expect report(float, diff(float, 0.0, -0.0)) == "~ 0 -> -0"
 }
 
-fn password(take job: Job<Text, Leaf<Text>>) -> Answer<Text, Leaf<Text>> {
-  delta.leaf(job, (a, b) => a == b, _ => "***")
-}
-
 test "a change is reported even if its formatting hides it" {
   patch = diff(password, "old", "new")
   expect report(password, patch) == "~ *** -> ***"
   message = apply(password, "other", patch) catch conflict { "{conflict}" }
   expect message == "expected ***, but found ***"
-}
-
-fn host_name(take job: Job<Text, Leaf<Text>>) -> Answer<Text, Leaf<Text>> {
-  delta.leaf(job, (a, b) => a.equals_no_case_ascii(b), name => name)
 }
 
 test "the user's equality decides what differs and what conflicts" {

@@ -1,19 +1,16 @@
 import delta { Answer, ItemsById, Job, Leaf, Record3 }
 import delta { apply, changes, compose, diff, invert, report, report_lines, show }
-import ./agendas { TasksPatch, listed, reorder, tick, agenda }
+import ./agendas { agenda, listed, reorder, tick }
+import ./helpers { refusal, refusal_to_compose }
 import ./laws { check_laws }
-
-fn refusal(patch: TasksPatch?, ids: List<Int>) -> Text {
-  _ = apply(agenda, listed(ids), patch) catch conflict { return "{conflict}" }
-  "accepted"
-}
 
 test "an edit follows its id" {
   patch = diff(agenda, listed([1, 2]), listed([1, 2], done: [1]))
   expect report(agenda, patch) == "~ [#1].done: false -> true"
   expect apply(agenda, listed([3, 2, 1]), patch) == listed([3, 2, 1], done: [1])
-  expect refusal(patch, [2, 3]) == "[#1]: expected a value, but found nothing"
-  expect refusal(patch, [1, 2, 2]) == "[#2]: expected a unique id, but found a repeated id"
+  expect refusal(agenda, listed([2, 3]), patch) == "[#1]: expected a value, but found nothing"
+  expect refusal(agenda, listed([1, 2, 2]), patch)
+    == "[#2]: expected a unique id, but found a repeated id"
 }
 
 test "a report has removals, moves, edits and additions in the order of their ids" {
@@ -44,7 +41,7 @@ test "a move keeps the edits that were made since" {
   var retitled = listed([1, 2])
   retitled[1].title = "z"
   expect apply(agenda, retitled, patch) == retitled.reversed()
-  expect refusal(patch, [2, 1]) == "[#1]: expected #1 at 0, but found #2 at 0"
+  expect refusal(agenda, listed([2, 1]), patch) == "[#1]: expected #1 at 0, but found #2 at 0"
 }
 
 test "a move gives both positions, even if they're equal" {
@@ -55,10 +52,10 @@ test "a move gives both positions, even if they're equal" {
 test "an addition expects its neighbors, the size, and its id to be absent" {
   patch = reorder([1, 2, 3, 4], [1, 5, 2, 3, 4])
   expect apply(agenda, listed([1, 2, 4, 3]), patch) == listed([1, 5, 2, 4, 3])
-  expect refusal(patch, [2, 1, 3, 4]) == "[#1]: expected #1 at 0, but found #2 at 0"
-  expect refusal(patch, [1, 3, 2, 4]) == "[#2]: expected #2 at 1, but found #3 at 1"
-  expect refusal(patch, [1, 2, 3, 4, 6]) == "expected 4 items, but found 5 items"
-  expect refusal(patch, [1, 2, 3, 5])
+  expect refusal(agenda, listed([2, 1, 3, 4]), patch) == "[#1]: expected #1 at 0, but found #2 at 0"
+  expect refusal(agenda, listed([1, 3, 2, 4]), patch) == "[#2]: expected #2 at 1, but found #3 at 1"
+  expect refusal(agenda, listed([1, 2, 3, 4, 6]), patch) == "expected 4 items, but found 5 items"
+  expect refusal(agenda, listed([1, 2, 3, 5]), patch)
     == `[#5]: expected nothing, but found {id: 5, title: "e", done: false}`
 }
 
@@ -76,7 +73,7 @@ test "a composed patch reports each item's net change, and expects all that its 
   expect report(agenda, undone) == ""
   expect apply(agenda, listed([1, 2]), undone) == listed([1, 2])
   expect apply(agenda, listed([4, 2]), undone) == listed([4, 2])
-  expect refusal(undone, [3, 2]).starts_with("[#3]: expected nothing")
+  expect refusal(agenda, listed([3, 2]), undone).starts_with("[#3]: expected nothing")
 
   back = diff(agenda, listed([2]), listed([2, 1], done: [1]))
   expect report(agenda, compose(agenda, reorder([1, 2], [2]), back))
@@ -90,37 +87,37 @@ test "undoing a composed patch reports the same item as moved" {
   expect report(agenda, invert(agenda, both)) == "> [#2]: moved from 0 to 1"
 }
 
-fn clash(earlier: TasksPatch?, later: TasksPatch?) -> Text {
-  _ = compose(agenda, earlier, later) catch conflict { return "{conflict}" }
-  "composed"
-}
-
 test "a patch that can't follow another names the id" {
   addition = reorder([2, 3, 4], [1, 2, 3, 4])
-  expect clash(addition, reorder([3, 2, 1, 4], [3, 2, 1]))
+  expect refusal_to_compose(agenda, addition, reorder([3, 2, 1, 4], [3, 2, 1]))
     == "[#1]: expected #1 at 2, but found #1 at 0"
-  expect clash(addition, reorder([3, 2, 1, 4], [2, 1, 4]))
+  expect refusal_to_compose(agenda, addition, reorder([3, 2, 1, 4], [2, 1, 4]))
     == "[#3]: expected #3 at 0, but found #1 at 0"
-  expect clash(addition, reorder([1, 5, 3, 4], [1, 5, 3, 4, 2]))
+  expect refusal_to_compose(agenda, addition, reorder([1, 5, 3, 4], [1, 5, 3, 4, 2]))
     == "[#2]: expected nothing, but found #2 at 1"
-  expect clash(reorder([1, 2, 3], [2, 3]), reorder([2, 1], [2, 1, 4]))
+  expect refusal_to_compose(agenda, reorder([1, 2, 3], [2, 3]), reorder([2, 1], [2, 1, 4]))
     == "[#1]: expected #1 at 1, but found nothing"
-  expect clash(reorder([1, 2], [2]), tick(1)) == "[#1]: expected a value, but found nothing"
-  expect clash(reorder([1], [1, 2]), tick(3)) == "[#3]: expected a value, but found nothing"
-  expect clash(tick(3), reorder([1], [1, 2])) == "[#3]: expected nothing, but found a value"
-  expect clash(reorder([1], [1, 1]), tick(1))
+  expect refusal_to_compose(agenda, reorder([1, 2], [2]), tick(1))
+    == "[#1]: expected a value, but found nothing"
+  expect refusal_to_compose(agenda, reorder([1], [1, 2]), tick(3))
+    == "[#3]: expected a value, but found nothing"
+  expect refusal_to_compose(agenda, tick(3), reorder([1], [1, 2]))
+    == "[#3]: expected nothing, but found a value"
+  expect refusal_to_compose(agenda, reorder([1], [1, 1]), tick(1))
     == "[#1]: expected a unique id, but found a repeated id"
 }
 
 test "two patches that name too many ids don't blame one that may be there" {
   addition = reorder([1, 2], [1, 2, 3])
   ticks = compose(agenda, tick(4), tick(1))
-  expect clash(addition, ticks) == "expected at most 3 ids, but found 4 in the two patches"
-  expect clash(ticks, addition) == "expected at most 2 ids, but found 3 in the two patches"
+  expect refusal_to_compose(agenda, addition, ticks)
+    == "expected at most 3 ids, but found 4 in the two patches"
+  expect refusal_to_compose(agenda, ticks, addition)
+    == "expected at most 2 ids, but found 3 in the two patches"
 }
 
 test "a patch that expects a repeat isn't told that a removed id is there" {
-  expect clash(reorder([1, 2], [2]), reorder([1, 1], []))
+  expect refusal_to_compose(agenda, reorder([1, 2], [2]), reorder([1, 1], []))
     == "[#1]: expected a repeated id, but found no repeat"
 }
 
@@ -131,7 +128,7 @@ test "a list that repeats an id is replaced whole" {
   expect show(agenda, listed([1, 1])) == "[{one}, {one}]"
   expect apply(agenda, listed([1]), patch) == listed([1, 1])
   expect apply(agenda, listed([1, 1]), invert(agenda, patch)) == listed([1])
-  expect refusal(patch, [1, 2]).starts_with("[#2]: expected nothing")
+  expect refusal(agenda, listed([1, 2]), patch).starts_with("[#2]: expected nothing")
   expect reorder([1, 1], [1, 1]) is none
 }
 

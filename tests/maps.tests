@@ -1,5 +1,6 @@
 import delta { Answer, Conflict, Entries, Job, Leaf, Optional }
 import delta { apply, compose, diff, optional, plain, report, show, text_map }
+import ./helpers { refusal }
 import ./laws { check_laws }
 
 type Stock = Map<Text, Int>
@@ -31,18 +32,14 @@ test "a patch leaves other keys alone, keeps their order, and adds new ones last
   expect patched.into_list() == [("z", 9), ("x", 2), ("w", 9), ("a", 0), ("b", 0)]
 }
 
-fn refusal(value: Stock, before: Stock, after: Stock) -> Text {
-  _ = apply(stock, value, diff(stock, before, after)) catch conflict { return "{conflict}" }
-  "accepted"
-}
-
 test "a key that's taken, missing or different is a conflict" {
   one = of([("a", 1)])
   two = of([("a", 2)])
-  expect refusal(one, of([]), one) == `["a"]: expected nothing, but found 1`
-  expect refusal(of([]), one, of([])) == `["a"]: expected 1, but found nothing`
-  expect refusal(of([]), one, two) == `["a"]: expected a value, but found nothing`
-  expect refusal(two, one, of([])) == `["a"]: expected 1, but found 2`
+  expect refusal(stock, one, diff(stock, of([]), one)) == `["a"]: expected nothing, but found 1`
+  expect refusal(stock, of([]), diff(stock, one, of([]))) == `["a"]: expected 1, but found nothing`
+  expect refusal(stock, of([]), diff(stock, one, two))
+    == `["a"]: expected a value, but found nothing`
+  expect refusal(stock, two, diff(stock, one, of([]))) == `["a"]: expected 1, but found 2`
 
   adding = diff(stock, of([]), one)
   expect compose(stock, adding, adding) fails conflict and conflict.path == [:key(`"a"`)]

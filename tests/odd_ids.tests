@@ -1,10 +1,11 @@
 // `list_by_id` with unusual items, ids, formats and patches.
 
-import delta { Answer, IdEdits, ItemsById, Job, Leaf, Optional, Record2, Record3 }
+import delta { Answer, IdEdits, ItemsById, Job, Leaf, Record2, Record3 }
 import delta { apply, diff, invert, list_by_id, plain, report }
 import ./agendas { Task, TaskPatch, TasksPatch, agenda, listed, task }
-import ./id_model { check_undone_moves }
+import ./helpers { check_undone_moves }
 import ./laws { applied, check_laws, check_patch }
+import ./samples { slots }
 
 type WordsPatch = ItemsById<u8, Text, Leaf<Text>>
 
@@ -43,19 +44,6 @@ test "reports follow the ordering that's given" {
       "~ [task 2].done: false -> true",
       "~ [task 1].done: false -> true",
     ]
-}
-
-pub type SlotsPatch = ItemsById<Int?, Int?, Optional<Int, Leaf<Int>>>
-
-// A number's id is its tens, and those under ten share the id of none.
-pub fn slots(take job: Job<List<Int?>, SlotsPatch>) -> Answer<List<Int?>, SlotsPatch> {
-  list_by_id(
-    job,
-    slot => if slot is some(n) and n >= 10 { some(n / 10) } else { none },
-    (a, b) => (a else 0) < (b else 0),
-    id => "#{id else 0}",
-    slot => delta.optional(slot, plain),
-  )
 }
 
 test "an item that's set to none isn't reported as removed" {
@@ -143,7 +131,7 @@ test "the inverse of a patch that no diff would make moves the same items" (
   scripts: [[OrderStep; 8]; 20],
 ) {
   for steps in scripts {
-    check_undone_moves(by_hand(copy steps[..], [:untouched; 2], most: 8))
+    check_undone_moves(agenda, by_hand(copy steps[..], [:untouched; 2], most: 8))
   }
 }
 

@@ -1,5 +1,6 @@
 import delta { Answer, Conflict, Job, Leaf, Optional, Record2 }
-import delta { apply, compose, diff, optional, plain, record2, report, show }
+import delta { compose, diff, optional, plain, record2, report, show }
+import ./helpers { refusal }
 import ./laws { check_laws }
 
 type Point = (Int, Int)
@@ -18,16 +19,11 @@ test "an optional is added, removed or changed inside" {
   expect show(mark, none) == "none"
 }
 
-fn refusal(value: Point?, patch: MarkPatch?) -> Text {
-  _ = apply(mark, value, patch) catch conflict { return "{conflict}" }
-  "accepted"
-}
-
 test "a conflict names the first difference from what was expected" {
-  expect refusal((1, 9), step((1, 2), none)) == "y: expected 2, but found 9"
-  expect refusal((1, 2), step(none, (1, 2))) == `expected nothing, but found {x: 1, y: 2}`
-  expect refusal(none, step((1, 2), none)) == `expected {x: 1, y: 2}, but found nothing`
-  expect refusal(none, step((1, 2), (1, 3))) == "expected a value, but found nothing"
+  expect refusal(mark, (1, 9), step((1, 2), none)) == "y: expected 2, but found 9"
+  expect refusal(mark, (1, 2), step(none, (1, 2))) == `expected nothing, but found {x: 1, y: 2}`
+  expect refusal(mark, none, step((1, 2), none)) == `expected {x: 1, y: 2}, but found nothing`
+  expect refusal(mark, none, step((1, 2), (1, 3))) == "expected a value, but found nothing"
 }
 
 test "a change and then a removal carry the value from before the change" {
@@ -49,7 +45,7 @@ test "a removal and then an addition report only what differs" {
 test "an addition and its removal report nothing, but still expect nothing to be there" {
   both = compose(mark, step(none, (1, 2)), step((1, 2), none))
   expect report(mark, both) == ""
-  expect refusal((5, 5), both) == `expected nothing, but found {x: 5, y: 5}`
+  expect refusal(mark, (5, 5), both) == `expected nothing, but found {x: 5, y: 5}`
 }
 
 type TwicePatch = Optional<Point?, MarkPatch>

@@ -4,8 +4,9 @@ import delta { Answer, Differ, Empty, Entries, Items, Job, Leaf, Optional, Recor
 import delta { apply, diff, empty, float, list, optional, plain, record1, record3, text, text_map }
 import json { Json }
 import ./agendas { Task, Tasks, agenda, listed }
-import ./odd_ids { slots }
-import ./stocks { Part, ShelfPatch, bolts, parts_named, refusal, restock, shelf, stocked }
+import ./helpers { refusal }
+import ./samples { slots }
+import ./stocks { Part, ShelfPatch, bolts, parts_named, restock, shelf, stocked }
 
 data Saved<P: Json> is Json { patch: P? }
 

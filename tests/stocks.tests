@@ -1,6 +1,6 @@
 // Parts whose stock is a count, for the tests of `count`.
 
-import delta { Answer, Count, Differ, ItemsById, Job, Leaf, Record2 }
+import delta { Answer, Count, ItemsById, Job, Leaf, Record2 }
 
 pub data Part { name: Text = "bolt", stock: Int }
 
@@ -32,10 +32,4 @@ pub fn parts_named(letters: Str, stocks: List<Int>) -> List<Part> {
 
 pub fn restock(before: Int, after: Int) -> PartPatch? {
   delta.diff(stocked, bolts(before), bolts(after))
-}
-
-// The conflict that a patch meets on a value, as it's printed.
-pub fn refusal<T: Copy, P: Copy>(differ: Differ<T, P>, value: T, patch: P?) -> Text {
-  _ = delta.apply(differ, value, patch) catch conflict { return "{conflict}" }
-  "accepted"
 }

@@ -3,7 +3,7 @@
 
 import delta { Answer, Conflict, Entries, Items, ItemsById, Job, Leaf, OneOf4, Optional, Record2 }
 import delta { Step, Variant4, apply, compose, diff, show }
-import ./id_model { arrangements }
+import ./helpers { arrangements }
 
 type Node = number(Int) | row(List<Node>) | table(Map<Int, Node>) | roster(List<Member>)
 data Member { id: Int, node: Node = :number(0) }

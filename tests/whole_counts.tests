@@ -3,7 +3,8 @@
 
 import delta { Answer, Count, Differ, Empty, Entries, Items, Job, OneOf2, Optional, Variant2 }
 import delta { compose, count, diff, report }
-import ./stocks { Part, PartPatch, bolts, refusal, shelf, stocked }
+import ./helpers { refusal }
+import ./stocks { Part, PartPatch, bolts, shelf, stocked }
 
 // Removes `ten`, which holds a count of 10 at `path`, and then adds `seven`, which holds a 7 there.
 fn check_exact<T: Copy, P: Copy>(differ: Differ<T, P>, nothing: T, ten: T, seven: T, path: Str) {

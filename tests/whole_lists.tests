@@ -1,8 +1,8 @@
 // A patch that expects a whole list says what's really different about the one that it finds.
 
-import delta { Answer, Differ, Entries, Items, ItemsById, Job, Leaf, Optional }
+import delta { Answer, Entries, Items, ItemsById, Job, Leaf, Optional }
 import delta { compose, diff, report }
-import ./stocks { refusal }
+import ./helpers { refusal, refusal_to_compose }
 
 type Ports = Map<Text, List<Int>>
 type PortsPatch = Entries<Text, List<Int>, Items<Int, Leaf<Int>>>
@@ -25,11 +25,6 @@ fn names(take job: Job<Names?, NamesPatch>) -> Answer<Names?, NamesPatch> {
 
 fn letters(word: Str) -> Names? { word.char_list().map(letter => "{letter}") }
 
-fn clash<T, P: Copy>(differ: Differ<T, P>, earlier: P?, later: P?) -> Text {
-  _ = compose(differ, earlier, later) catch conflict { return "{conflict}" }
-  "composed"
-}
-
 test "a whole positional list of another size is refused by the two sizes" {
   removal = diff(ports, web([80, 443, 8080]), Map())
   expect refusal(ports, web([80, 8080]), removal) == `["web"]: expected 3 items, but found 2 items`
@@ -37,7 +32,7 @@ test "a whole positional list of another size is refused by the two sizes" {
     == `["web"]: expected 3 items, but found 4 items`
   expect refusal(ports, web([81]), removal) == `["web"]: expected 3 items, but found 1 item`
   expect refusal(ports, web([80, 444, 8080]), removal) == `["web"][1]: expected 443, but found 444`
-  expect clash(ports, diff(ports, Map(), web([80, 8080])), removal)
+  expect refusal_to_compose(ports, diff(ports, Map(), web([80, 8080])), removal)
     == `["web"]: expected 3 items, but found 2 items`
 }
 
@@ -62,7 +57,7 @@ test "a whole list by id is refused by an extra item, or by both lists if an id 
 
 test "so is one that an earlier patch has added, or has reordered" {
   earlier = diff(names, each(none, letters("abc")), letters("cba"))
-  expect clash(names, earlier, diff(names, letters("abc"), none))
+  expect refusal_to_compose(names, earlier, diff(names, letters("abc"), none))
     == "[c]: expected c at 2, but found c at 0"
 }
 

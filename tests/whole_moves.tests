@@ -2,21 +2,14 @@
 // whichever combinators lie between the replacement and the list.
 
 import delta { Answer, Differ, Empty, Entries, Items, ItemsById, Job, Leaf, OneOf3, Optional }
-import delta { Record3, Variant3, compose, diff, empty, invert, list_by_id, plain, report_lines }
-import ./id_model { arrangements }
+import delta { Record3, Variant3, compose, diff, empty, invert, list_by_id, plain }
+import ./helpers { arrangements, moves }
 
 type Ids = List<Int>
 type IdsPatch = ItemsById<Int, Int, Leaf<Int>>
 
 fn ids(take job: Job<Ids, IdsPatch>) -> Answer<Ids, IdsPatch> {
   list_by_id(job, id => id, (a, b) => a < b, id => "#{id}", plain)
-}
-
-fn moves<T, P: Copy>(differ: Differ<T, P>, patch: P?) -> List<(Text, Int, Int)> {
-  report_lines(differ, patch).filter_map(line => {
-    some(:moved(from, to)) = line.placement else return none
-    some((delta.path_text(line.change.path), from, to))
-  })
 }
 
 // Goes between each two orders of four ids by way of `detour`, which has neither.
