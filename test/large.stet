@@ -7,10 +7,10 @@ import tasks
 const width = 1_000_000
 const depth = 2_000
 
-type Counts = Map<Int, Int>
-type CountsPatch = Entries<Int, Int, Leaf<Int>>
+type Numbers = Map<Int, Int>
+type NumbersPatch = Entries<Int, Int, Leaf<Int>>
 
-fn counts(take job: Job<Counts, CountsPatch>) -> Answer<Counts, CountsPatch> {
+fn numbers(take job: Job<Numbers, NumbersPatch>) -> Answer<Numbers, NumbersPatch> {
   delta.map(job, (a, b) => a < b, key => "{key}", plain)
 }
 
@@ -75,7 +75,9 @@ fn check<T: Copy + Equal, P: Copy>(
   Console.print("{name}: {Clock.monotonic() - started}")
 }
 
-fn counts_from(first: Int) -> Counts { Map.of_pairs(List.filled_by(width, at => (first + at, at))) }
+fn numbers_from(first: Int) -> Numbers {
+  Map.of_pairs(List.filled_by(width, at => (first + at, at)))
+}
 
 fn refuse_a_long_chain() {
   cut = diff(link, chain(1, 8_000), chain(1, 1))
@@ -85,7 +87,7 @@ fn refuse_a_long_chain() {
 
 fn main() {
   tasks.isolated(limits: tasks.Limits { memory: 256 << 20 }, refuse_a_long_chain)
-  check("map", counts, counts_from(0), counts_from(10), counts_from(20), changed: width + 10)
+  check("map", numbers, numbers_from(0), numbers_from(10), numbers_from(20), changed: width + 10)
 
   text = List.filled_by(width, at => "line {at}")
   var longer = copy text

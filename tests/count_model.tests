@@ -106,7 +106,7 @@ test "counts keep the laws inside an optional, a map and both kinds of list" {
   check_laws<List<Int>, Items<Int, Count>>(
     job => delta.list(job, count),
     [[], [0], [2], [-1], [2, 4], [4, 2]],
-    moves_items: true,
+    has_positional_lists: true,
     has_counts: true,
   )
 

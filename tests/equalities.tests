@@ -114,7 +114,7 @@ test "lists keep the laws" {
   check_laws<List<Text>, Items<Text, Word>>(
     job => list(job, part => word(part, kind)),
     lists,
-    moves_items: true,
+    has_positional_lists: true,
     normalize: items => items.map(item => kind.normalize(item)),
   )
 }

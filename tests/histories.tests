@@ -160,7 +160,7 @@ test "patches out of order, on other versions, still keep the laws" (steps: [Ste
   patches = history(versions)
   for earlier in patches + patches.map(patch => invert(node, patch)) {
     for later in patches {
-      check_composition(node, earlier, later, versions, moves_items: true)
+      check_composition(node, earlier, later, versions, has_positional_lists: true)
     }
   }
 }

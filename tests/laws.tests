@@ -10,7 +10,7 @@ import delta { Differ, apply, changes, compose, diff, invert }
 pub fn check_laws<T: Copy + Equal + Owned, P: Copy + Equal>(
   differ: Differ<T, P>,
   values: [T],
-  moves_items: Bool = false,
+  has_positional_lists: Bool = false,
   normalize: pure fn(T) -> T = as_it_is,
   has_counts: Bool = false,
 ) {
@@ -27,9 +27,9 @@ pub fn check_laws<T: Copy + Equal + Owned, P: Copy + Equal>(
   }
 
   for earlier in patches {
-    check_patch(differ, earlier, values, moves_items, normalize)
+    check_patch(differ, earlier, values, has_positional_lists, normalize)
     for later in patches {
-      check_composition(differ, earlier, later, values, moves_items, normalize)
+      check_composition(differ, earlier, later, values, has_positional_lists, normalize)
     }
   }
 }
@@ -41,14 +41,14 @@ fn check_alignment<T: Copy + Owned, P: Copy>(differ: Differ<T, P>, a: T, b: T, i
 }
 
 // A patch treats values that are the same alike. On any value that it accepts, it can be undone,
-// and reports changes only if it makes some. But a list's patch can't know that an item it moves is
-// equal to those that it moves past, so with `moves_items`, it may report a change that leaves this
-// value the same.
+// and reports changes only if it makes some. But a positional list's patch can't know that an item
+// which it shifts is equal to those that it passes. So if the differ `has_positional_lists`, it may
+// report a change that leaves this value the same.
 pub fn check_patch<T: Copy + Equal + Owned, P: Copy + Equal>(
   differ: Differ<T, P>,
   patch: P?,
   values: [T],
-  moves_items: Bool = false,
+  has_positional_lists: Bool = false,
   normalize: pure fn(T) -> T = as_it_is,
 ) {
   inverse = invert(differ, patch)
@@ -64,7 +64,7 @@ pub fn check_patch<T: Copy + Equal + Owned, P: Copy + Equal>(
     expect applied(differ, patched, inverse).map(normalize) == some(normal)
     if normalize(patched) != normal {
       expect is_reported
-    } else if not moves_items {
+    } else if not has_positional_lists {
       expect not is_reported
     }
   }
@@ -76,7 +76,7 @@ pub fn check_composition<T: Copy + Equal + Owned, P: Copy + Equal>(
   earlier: P?,
   later: P?,
   values: [T],
-  moves_items: Bool = false,
+  has_positional_lists: Bool = false,
   normalize: pure fn(T) -> T = as_it_is,
 ) {
   both = compose(differ, earlier, later) catch _ {
@@ -89,7 +89,7 @@ pub fn check_composition<T: Copy + Equal + Owned, P: Copy + Equal>(
     expect applied(differ, value, both).map(normalize) == in_turn.map(normalize)
   }
 
-  check_patch(differ, both, values, moves_items, normalize)
+  check_patch(differ, both, values, has_positional_lists, normalize)
 }
 
 pub fn as_it_is<T: Copy + Owned>(value: T) -> T { value }

@@ -61,7 +61,9 @@ fn all_lists(size: Int) -> List<Numbers> {
   [Numbers()] + all_lists(size - 1).flat_map(rest => [[1] + rest, [2] + rest])
 }
 
-test "lists keep the laws" { check_laws(numbers, all_lists(3), moves_items: true) }
+test "lists keep the laws" {
+  check_laws(numbers, all_lists(3), has_positional_lists: true)
+}
 
 type Small = Int where 1 <= it <= 2
 type ScriptStep = skip | keep_one | keep_two | insert(Small) | remove(Small) | change(Small, Small)
@@ -78,7 +80,13 @@ fn script(steps: [ScriptStep]) -> NumbersPatch {
 }
 
 test "so do patches that no diff would make" (earlier: List<ScriptStep>, later: List<ScriptStep>) {
-  check_composition(numbers, script(earlier), script(later), all_lists(4), moves_items: true)
+  check_composition(
+    numbers,
+    script(earlier),
+    script(later),
+    all_lists(4),
+    has_positional_lists: true,
+  )
 }
 
 test "a conflict's position counts every item before it, and none that the patch inserts" {
@@ -156,7 +164,7 @@ fn tree(take job: Job<Tree, TreePatch>) -> Answer<Tree, TreePatch> {
 }
 
 test "any trees keep the laws" (a: Tree, b: Tree, c: Tree) {
-  check_laws(tree, [a, b, c], moves_items: true)
+  check_laws(tree, [a, b, c], has_positional_lists: true)
 }
 
 test "a tree whose every list changes size doesn't take exponential time" {

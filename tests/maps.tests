@@ -71,7 +71,7 @@ test "maps keep the laws" {
   var stocks = List<Stock>()
   for a in 0..3 {
     for b in 0..3 {
-      stocks.push(of([("b", b), ("a", a)]).filter((_, count) => count > 0))
+      stocks.push(of([("b", b), ("a", a)]).filter((_, level) => level > 0))
     }
   }
 

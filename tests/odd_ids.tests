@@ -93,7 +93,7 @@ type Id = Int where 1 <= it <= 2
 type OrderStep = skip | keep | insert(Id) | remove(Id) | change(Id, Id)
 type Content = untouched | absent | added(Id) | removed(Id) | renumbered(Id, Id)
 
-fn by_hand(steps: List<OrderStep>?, contents: [Content; 2], most: Int = 3) -> TasksPatch {
+fn handwritten_patch(steps: List<OrderStep>?, contents: [Content; 2], most: Int = 3) -> TasksPatch {
   var edits = IdEdits<Int, Task, TaskPatch> { order: none, items: Map() }
   if steps is some(all) {
     edits.order = all.first_items(most).map(step => match step {
@@ -123,7 +123,7 @@ test "a patch that no diff would make is refused, or else is reported and can be
   contents: [Content; 2],
 ) {
   lists = [listed([]), listed([1]), listed([2]), listed([1, 2]), listed([2, 1]), listed([3, 1])]
-  patch = by_hand(steps, contents)
+  patch = handwritten_patch(steps, contents)
   check_patch(agenda, patch, lists)
 }
 
@@ -131,16 +131,19 @@ test "the inverse of a patch that no diff would make moves the same items" (
   scripts: [[OrderStep; 8]; 20],
 ) {
   for steps in scripts {
-    check_undone_moves(agenda, by_hand(copy steps[..], [:untouched; 2], most: 8))
+    check_undone_moves(agenda, handwritten_patch(copy steps[..], [:untouched; 2], most: 8))
   }
 }
 
 test "a patch whose halves disagree neither loses an item nor makes one up" {
-  expect apply(agenda, listed([1]), by_hand([:remove(1)], [:untouched, :untouched])) fails conflict
-    and "{conflict}" == "[#1]: expected nothing, but found a value"
   expect apply(
     agenda,
     listed([1]),
-    by_hand([:keep, :insert(1)], [:untouched, :untouched]),
+    handwritten_patch([:remove(1)], [:untouched, :untouched]),
+  ) fails conflict and "{conflict}" == "[#1]: expected nothing, but found a value"
+  expect apply(
+    agenda,
+    listed([1]),
+    handwritten_patch([:keep, :insert(1)], [:untouched, :untouched]),
   ) fails conflict and "{conflict}" == "[#1]: expected a value, but found nothing"
 }

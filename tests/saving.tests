@@ -20,22 +20,22 @@ fn check_saved<T: Copy + Equal, P: Json + Copy + Equal + Owned>(differ: Differ<T
   expect apply(differ, a, reloaded(patch)) == b
 }
 
-type CountPatch = Optional<Int, Leaf<Int>>
+type MaybePatch = Optional<Int, Leaf<Int>>
 
-fn count(take job: Job<Int?, CountPatch>) -> Answer<Int?, CountPatch> { optional(job, plain) }
+fn maybe(take job: Job<Int?, MaybePatch>) -> Answer<Int?, MaybePatch> { optional(job, plain) }
 
 type Form = (Int?, List<Int?>, Map<Int, Text>)
-type FormPatch = Record3<CountPatch, Items<Int?, CountPatch>, Entries<Int, Text, Leaf<Text>>>
+type FormPatch = Record3<MaybePatch, Items<Int?, MaybePatch>, Entries<Int, Text, Leaf<Text>>>
 
 fn form(take job: Job<Form, FormPatch>) -> Answer<Form, FormPatch> {
   record3(
     job,
     all => all,
-    (total, counts, notes) => (total, counts, notes),
+    (total, entries, notes) => (total, entries, notes),
     "total",
-    count,
-    "counts",
-    counts => list(counts, count),
+    maybe,
+    "entries",
+    entries => list(entries, maybe),
     "notes",
     notes => delta.map(notes, (a, b) => a < b, key => "{key}", text),
   )
@@ -65,14 +65,14 @@ test "a saved NaN, infinity or -0 is still the content that's expected" {
 // key from a none. This is README.md's way round that.
 data Limit { most: Int? }
 
-fn limit(take job: Job<Limit, CountPatch>) -> Answer<Limit, CountPatch> {
-  record1(job, value => value.most, most => Limit { most }, "", count)
+fn limit(take job: Job<Limit, MaybePatch>) -> Answer<Limit, MaybePatch> {
+  record1(job, value => value.most, most => Limit { most }, "", maybe)
 }
 
 type Limits = Map<Text, Limit>
 
 test "a map's optional values can be saved if each is in a record" (a: Limits, b: Limits) {
-  check_saved<Limits, Entries<Text, Limit, CountPatch>>(job => text_map(job, limit), a, b)
+  check_saved<Limits, Entries<Text, Limit, MaybePatch>>(job => text_map(job, limit), a, b)
 }
 
 type Tags = Map<Text, ()>

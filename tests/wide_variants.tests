@@ -2,8 +2,8 @@ import delta { Answer, Job, Leaf, OneOf6, Variant6, apply, compose, diff, plain,
 import ./laws { check_laws }
 
 type Slot = OneOf6<Int, Int, Int, Int, Int, Int>
-type Count = Leaf<Int>
-type SlotPatch = Variant6<Slot, Count, Count, Count, Count, Count, Count>
+type Number = Leaf<Int>
+type SlotPatch = Variant6<Slot, Number, Number, Number, Number, Number, Number>
 
 // variant6 calls variant5, and so on, so this covers them all. The cases hold the same type, so
 // that mixing two of them up would compile.
