@@ -1,7 +1,10 @@
 // A conflict says where it is, and has what was expected and what was found the right way round.
+// These tests give the exact words, and true_conflicts.tests checks many more against the values.
 
 import delta { Answer, Differ, Job, Leaf, OneOf2, Optional, Record2, Variant2 }
 import delta { apply, compose, convert, diff, optional, plain, record2, variant2 }
+import ./helpers { refusal, refusal_to_compose }
+import ./samples { letters, names, ports, web }
 
 type Point = (Int, Int)
 type PointPatch = Record2<Leaf<Int>, Leaf<Int>>
@@ -77,4 +80,34 @@ test "a nameless case is described by the value that a patch expects or leaves" 
     == "expected 2, but found 5"
   expect conflict_both_ways(loose, :first(0), :first(1), :second(none), :second(3))
     == "expected none, but found 1"
+}
+
+test "a whole positional list of another size is refused by the two sizes" {
+  removal = diff(ports, web([80, 443, 8080]), Map())
+  expect refusal(ports, web([80, 8080]), removal) == `["web"]: expected 3 items, but found 2 items`
+  expect refusal(ports, web([22, 80, 443, 8080]), removal)
+    == `["web"]: expected 3 items, but found 4 items`
+  expect refusal(ports, web([81]), removal) == `["web"]: expected 3 items, but found 1 item`
+  expect refusal(ports, web([80, 444, 8080]), removal) == `["web"][1]: expected 443, but found 444`
+  expect refusal_to_compose(ports, diff(ports, Map(), web([80, 8080])), removal)
+    == `["web"]: expected 3 items, but found 2 items`
+}
+
+test "a whole list in another order is refused by an item that's out of place" {
+  removal = diff(names, letters("abc"), none)
+  expect refusal(names, letters("cba"), removal) == "[c]: expected c at 2, but found c at 0"
+  expect refusal(names, letters("ac"), removal) == `[b]: expected "b", but found nothing`
+}
+
+test "a whole list by id is refused by an extra item, or by both lists if an id is repeated" {
+  removal = diff(names, letters("abc"), none)
+  expect refusal(names, letters("dabc"), removal) == `[d]: expected nothing, but found "d"`
+  expect refusal(names, letters("aabc"), removal)
+    == `expected ["a", "b", "c"], but found ["a", "a", "b", "c"]`
+}
+
+test "so is one that an earlier patch has added, or has reordered" {
+  earlier = diff(names, each(none, letters("abc")), letters("cba"))
+  expect refusal_to_compose(names, earlier, diff(names, letters("abc"), none))
+    == "[c]: expected c at 2, but found c at 0"
 }

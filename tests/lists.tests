@@ -1,6 +1,7 @@
 import delta { Answer, Conflict, Items, Job, Leaf, Record2 }
 import delta { apply, compose, diff, invert, list, plain, record2, recursive, report, show }
 import ./laws { applied, check_composition, check_laws }
+import ./samples { ports, web }
 
 type Numbers = List<Int>
 type NumbersPatch = Items<Int, Leaf<Int>>
@@ -34,6 +35,12 @@ test "a list of another size, or another item, is a conflict" {
   expect compose(numbers, patch, patch) fails Conflict { expected: some("2 items"), .. }
   expect compose(numbers, step([1, 5], [1, 6]), patch) fails conflict
     and "{conflict}" == "[1]: expected 2, but found 6"
+}
+
+test "a whole positional list that's replaced is reported by its items" {
+  removal = diff(ports, web([80, 443, 8080]), Map())
+  expect report(ports, compose(ports, removal, diff(ports, Map(), web([80, 8080]))))
+    == `- ["web"][1]: 443`
 }
 
 test "a patch and its inverse report nothing" (before: Numbers, after: Numbers) {

@@ -3,6 +3,7 @@ import delta { apply, changes, compose, diff, invert, report, report_lines, show
 import ./agendas { agenda, listed, reorder, tick }
 import ./helpers { refusal, refusal_to_compose }
 import ./laws { check_laws }
+import ./samples { NamesPatch, letters, names }
 
 test "an edit follows its id" {
   patch = diff(agenda, listed([1, 2]), listed([1, 2], done: [1]))
@@ -79,6 +80,23 @@ test "a composed patch reports each item's net change, and expects all that its 
   expect report(agenda, compose(agenda, reorder([1, 2], [2]), back))
     == "> [#1]: moved from 0 to 1\n~ [#1].done: false -> true"
   expect report(agenda, compose(agenda, reorder([1, 2], [2, 1]), reorder([2, 1], [1, 2]))) == ""
+}
+
+test "a composed patch may report more moves than the diff of its two ends" {
+  rota = ["abcdefg", "bcdefga", "cdefgab", "defgabc", "efgabcd"].map(word => letters(word))
+  var all: NamesPatch? = none
+  for at in 1..rota.size {
+    all = compose(names, all, diff(names, rota[at - 1], rota[at]))
+  }
+
+  expect report(names, all).lines() == [
+    "> [a]: moved from 0 to 3",
+    "> [b]: moved from 1 to 4",
+    "> [c]: moved from 2 to 5",
+    "> [d]: moved from 3 to 6",
+  ]
+  expect report(names, diff(names, rota[0], rota[4])).lines()
+    == ["> [e]: moved from 4 to 0", "> [f]: moved from 5 to 1", "> [g]: moved from 6 to 2"]
 }
 
 test "undoing a composed patch reports the same item as moved" {

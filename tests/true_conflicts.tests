@@ -3,6 +3,7 @@
 
 import delta { Answer, Conflict, Entries, Items, ItemsById, Job, Leaf, OneOf4, Optional, Record2 }
 import delta { Step, Variant4, apply, compose, diff, show }
+import ./cells { Cell, holders, simple_values, slot }
 import ./helpers { arrangements }
 
 type Node = number(Int) | row(List<Node>) | table(Map<Int, Node>) | roster(List<Member>)
@@ -258,4 +259,34 @@ test "so is one between any versions of a nested value" (kind: Few, edits: [Edit
   for expected in versions {
     for found in versions { check_conflicts(expected, found, versions) }
   }
+}
+
+fn has_place(value: Cell?, step: Step) -> Bool {
+  match value {
+    some(:row(items)) => step is :index(at) and at < items.size
+    some(:table(cells)) => cells.any((key, _) => step == :key("{key}"))
+    else => false
+  }
+}
+
+test "a conflict says that an item or a key is missing just if it is" {
+  wants_rows = each(false, true)
+  values = holders(simple_values()).filter(value => (value is some(:row(_))) == wants_rows)
+  expected = values[each(0..values.size)]
+  found = values[each(0..values.size)]
+  for next in values {
+    patch = diff(slot, expected, next)
+    _ = apply(slot, found, patch) catch conflict { check_missing_sides(conflict, expected, found) }
+    for start in values {
+      _ = compose(slot, diff(slot, start, found), patch) catch conflict {
+        check_missing_sides(conflict, expected, found)
+      }
+    }
+  }
+}
+
+fn check_missing_sides(conflict: Conflict, expected: Cell?, found: Cell?) {
+  [step] = conflict.path else return
+  expect (conflict.expected is not none) == has_place(expected, step)
+  expect (conflict.found is not none) == has_place(found, step)
 }

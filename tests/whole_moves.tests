@@ -2,8 +2,9 @@
 // whichever combinators lie between the replacement and the list.
 
 import delta { Answer, Differ, Empty, Entries, Items, ItemsById, Job, Leaf, OneOf3, Optional }
-import delta { Record3, Variant3, compose, diff, empty, invert, list_by_id, plain }
+import delta { Record3, Variant3, compose, diff, empty, invert, list_by_id, plain, report }
 import ./helpers { arrangements, moves }
+import ./samples { Names, NamesPatch, letters, names }
 
 type Ids = List<Int>
 type IdsPatch = ItemsById<Int, Int, Leaf<Int>>
@@ -113,4 +114,27 @@ test "a variant, or a map's entry" {
     Map(),
     order => Map.of_pairs([("atlas", Book.third([page_of(order)]))]),
   )
+}
+
+test "a whole list that's put back in another order moves the same item as its undoing" {
+  both = compose(names, diff(names, letters("abc"), none), diff(names, none, letters("bac")))
+  expect report(names, both) == "> [b]: moved from 1 to 0"
+  expect report(names, invert(names, both)) == "> [b]: moved from 0 to 1"
+}
+
+test "a whole replacement may break a tie between moves otherwise than a diff does" {
+  both = compose(names, diff(names, letters("ba"), none), diff(names, none, letters("ab")))
+  expect report(names, both) == "> [b]: moved from 0 to 1"
+  expect report(names, diff(names, letters("ba"), letters("ab"))) == "> [a]: moved from 1 to 0"
+}
+
+fn hidden_names(take job: Job<Names?, NamesPatch>) -> Answer<Names?, NamesPatch> {
+  delta.optional(job, all => list_by_id(all, name => name, (_, _) => false, _ => "***", delta.text))
+}
+
+test "if nothing tells ids apart, a whole replacement and its inverse give the same positions" {
+  removal = diff(hidden_names, letters("ba"), none)
+  both = compose(hidden_names, removal, diff(hidden_names, none, letters("ab")))
+  expect report(hidden_names, both) == "> [***]: moved from 1 to 0"
+  expect report(hidden_names, invert(hidden_names, both)) == "> [***]: moved from 1 to 0"
 }
