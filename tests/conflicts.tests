@@ -106,7 +106,7 @@ test "a whole list by id is refused by an extra item, or by both lists if an id 
     == `expected ["a", "b", "c"], but found ["a", "a", "b", "c"]`
 }
 
-test "so is one that an earlier patch has added, or has reordered" {
+test "a patch that expects a whole list can't follow one that leaves it in another order" {
   earlier = diff(names, each(none, letters("abc")), letters("cba"))
   expect refusal_to_compose(names, earlier, diff(names, letters("abc"), none))
     == "[c]: expected c at 2, but found c at 0"

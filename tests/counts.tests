@@ -17,7 +17,7 @@ test "a count's patch takes its amount from whatever count it finds" {
   expect restock(10, 10) is none
 }
 
-test "its inverse adds the same amount, but not to a negative count or past the largest" {
+test "a sale's inverse adds the same amount, but not to a negative count or past the largest" {
   refund = invert(stocked, restock(10, 7))
   expect report(stocked, refund) == "~ stock: n -> n + 3"
   expect apply(stocked, bolts(7), refund) == bolts(10)

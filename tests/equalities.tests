@@ -24,12 +24,12 @@ fn Kind.normalize(self, written: Text) -> Text {
 
 const words: List<Text> = ["a", "A", "b"]
 
-test "leaves keep the laws" {
+test "leaves keep the laws with a hidden format or a loose equality" {
   kind = each(Kind.all)
   check_laws<Text, Word>(job => word(job, kind), words, normalize: value => kind.normalize(value))
 }
 
-test "optionals keep the laws" {
+test "optionals keep the laws with a hidden format or a loose equality" {
   kind = each(Kind.all)
   check_laws<Text?, Optional<Text, Word>>(
     job => optional(job, part => word(part, kind)),
@@ -40,7 +40,7 @@ test "optionals keep the laws" {
 
 type Three = (Text, Text, Text)
 
-test "records keep the laws" {
+test "records keep the laws with a hidden format or a loose equality" {
   kind = each(Kind.all)
   check_laws<Three, Record3<Word, Word, Word>>(
     job => record3(
@@ -63,7 +63,7 @@ test "records keep the laws" {
 
 type Any = OneOf3<Text, Text, Text>
 
-test "variants keep the laws" {
+test "variants keep the laws with a hidden format or a loose equality" {
   kind = each(Kind.all)
   check_laws<Any, Variant3<Any, Word, Word, Word>>(
     job => variant3(
@@ -103,7 +103,7 @@ test "maps keep the laws, even if their keys are shown alike and tie" {
   )
 }
 
-test "lists keep the laws" {
+test "lists keep the laws with a hidden format or a loose equality" {
   kind = each(Kind.all)
   var lists: List<List<Text>> = [[]]
   for first in words {

@@ -202,7 +202,7 @@ test "the inverse of any two reorders of four items moves the same ones" {
   }
 }
 
-test "so does the inverse of any run of a session's patches" (actions: [Action; 8]) {
+test "the inverse of any run of a session's patches moves the same items" (actions: [Action; 8]) {
   all = versions(actions)
   for start in 0..all.size {
     var both: TasksPatch? = none
@@ -213,7 +213,7 @@ test "so does the inverse of any run of a session's patches" (actions: [Action; 
   }
 }
 
-test "small lists keep the laws, with or without repeats" {
+test "small lists by id keep the laws, with or without repeats" {
   plain = [
     listed([]),
     listed([1]),
@@ -225,7 +225,7 @@ test "small lists keep the laws, with or without repeats" {
   check_laws(agenda, plain + [listed([2, 1], done: [1]), listed([1, 1]), listed([1, 1], done: [1])])
 }
 
-test "patches out of order, on other versions, keep the laws" (actions: [Action; 4]) {
+test "patches by id keep the laws out of order, on other versions" (actions: [Action; 4]) {
   all = versions(actions)
   steps = List.filled_by(4, at => diff(agenda, all[at], all[at + 1]))
   pairs = List.filled_by(3, at => compose(agenda, steps[at], steps[at + 1]))

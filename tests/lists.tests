@@ -86,7 +86,10 @@ fn script(steps: [ScriptStep]) -> NumbersPatch {
   })
 }
 
-test "so do patches that no diff would make" (earlier: List<ScriptStep>, later: List<ScriptStep>) {
+test "list patches that no diff would make keep the laws" (
+  earlier: List<ScriptStep>,
+  later: List<ScriptStep>,
+) {
   check_composition(
     numbers,
     script(earlier),

@@ -220,7 +220,7 @@ fn grow(edit tree: Section, shoot: Shoot, depth: Int) {
   tree.sections.push(Section { id: shoot.id, title: if shoot.is_titled { "Owl" } else { "" } })
 }
 
-test "trees keep the laws" (shoots: [[Shoot; 6]; 3]) {
+test "trees of lists by id keep the laws" (shoots: [[Shoot; 6]; 3]) {
   trees = shoots.map(all => {
     var tree = Section { id: 0 }
     for shoot in all { grow(edit tree, shoot, shoot.depth) }

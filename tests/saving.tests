@@ -86,7 +86,10 @@ test "the patch of a list by id reads back" (a: Tasks, b: Tasks) {
   check_saved(agenda, listed([1, 2, 3, 4]), listed([4, 1, 5, 3], done: [4]))
 }
 
-test "it does so even if items and ids are optional" (a: List<Int?>, b: List<Int?>) {
+test "the patch of a list by id reads back even if its items and ids are optional" (
+  a: List<Int?>,
+  b: List<Int?>,
+) {
   check_saved(slots, a, b)
 }
 

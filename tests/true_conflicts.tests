@@ -189,7 +189,7 @@ test "a conflict between any two orders of up to four items is true" {
   }
 }
 
-test "so is one between patches that edit every item, or meet a repeated id" {
+test "a conflict between patches that edit every item, or meet a repeated id, is true" {
   all = (arrangements([1, 2, 3, 4], 3) + [[1, 1], [2, 3, 3]]).filter(ids => not ids.is_empty())
   expected = all[each(0..all.size)]
   for found in all {
@@ -249,7 +249,7 @@ fn rearrange<T>(edit items: List<T>, at: Int, action: Action, take new: T) {
   if action == :rotate { items.push(item) }
 }
 
-test "so is one between any versions of a nested value" (kind: Few, edits: [Edit; 3]) {
+test "a conflict between any versions of a nested value is true" (kind: Few, edits: [Edit; 3]) {
   var value = sample(kind, 3), versions: List<Node?> = [none, value]
   for step in edits {
     change(edit value, step.route[..step.depth], step.at, step.action)

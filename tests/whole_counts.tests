@@ -1,5 +1,4 @@
-// A patch that expects a whole value expects the counts in it exactly, whichever combinator it's
-// of.
+// A patch that expects a whole value expects the counts in it exactly, under any combinator.
 
 import delta { Answer, Count, Differ, Empty, Entries, Items, Job, OneOf2, Optional, Variant2 }
 import delta { compose, count, diff, report }
@@ -19,9 +18,11 @@ fn check_exact<T: Copy, P: Copy>(differ: Differ<T, P>, nothing: T, ten: T, seven
   expect refusal(differ, seven, both) == mismatch
 }
 
-test "a count that's replaced by way of a negative number" { check_exact(count, -1, 10, 7, "") }
+test "a count that's replaced by way of a negative number is expected exactly" {
+  check_exact(count, -1, 10, 7, "")
+}
 
-test "a count in an optional" {
+test "a count in a replaced optional is expected exactly" {
   check_exact<Int?, Optional<Int, Count>>(job => delta.optional(job, count), none, 10, 7, "")
 }
 
@@ -32,11 +33,11 @@ fn bin(take job: Job<Bin, BinPatch>) -> Answer<Bin, BinPatch> {
   delta.variant2(job, all => all, all => all, "empty", delta.empty, "full", stocked)
 }
 
-test "a count in a variant" {
+test "a count in a replaced variant is expected exactly" {
   check_exact(bin, :first(()), :second(bolts(10)), :second(bolts(7)), "full.stock: ")
 }
 
-test "a count in a map" {
+test "a count in a map's replaced entry is expected exactly" {
   check_exact<Map<Text, Int>, Entries<Text, Int, Count>>(
     job => delta.text_map(job, count),
     Map(),
@@ -50,12 +51,12 @@ fn row(take job: Job<List<Int>, Items<Int, Count>>) -> Answer<List<Int>, Items<I
   delta.list(job, count)
 }
 
-test "a count in either kind of list" {
+test "a count in a replaced item of either kind of list is expected exactly" {
   check_exact(row, [], [10], [7], "[0]: ")
   check_exact(shelf, [], [bolts(10)], [bolts(7)], "[bolt].stock: ")
 }
 
-test "a count in a list that's replaced whole, on the way to repeating an id" {
+test "a count in a list that's replaced by way of a repeated id is expected exactly" {
   twins = [bolts(1), bolts(2)]
   both = compose(shelf, diff(shelf, [bolts(10)], twins), diff(shelf, twins, [bolts(7)]))
   expect report(shelf, both) == "~ [bolt].stock: 10 -> 7"

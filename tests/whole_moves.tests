@@ -32,7 +32,9 @@ fn check_replacements<T: Copy, P: Copy>(
   }
 }
 
-test "a list that repeats an id on the way" { check_replacements(ids, [1, 1], order => order) }
+test "a list that's replaced by way of a repeated id moves the same items as its undoing" {
+  check_replacements(ids, [1, 1], order => order)
+}
 
 type Ordering = descending | with_equals | in_pairs | all_tied
 
@@ -45,7 +47,7 @@ fn Ordering.puts_first(self, a: Int, b: Int) -> Bool {
   }
 }
 
-test "one whose ids have any ordering" {
+test "a replaced list moves the same items as its undoing, whatever the ordering of its ids" {
   ordering = each(Ordering.all)
   check_replacements<Ids, IdsPatch>(
     job => list_by_id(job, id => id, (a, b) => ordering.puts_first(a, b), id => "#{id}", plain),
@@ -59,7 +61,9 @@ type RowsPatch = Items<Ids, IdsPatch>
 
 fn rows(take job: Job<Rows, RowsPatch>) -> Answer<Rows, RowsPatch> { delta.list(job, ids) }
 
-test "an item of a positional list" { check_replacements(rows, [], order => [order]) }
+test "a replaced item of a positional list moves the same ids as its undoing" {
+  check_replacements(rows, [], order => [order])
+}
 
 type Page = (Int, Int, Rows?)
 type PagePatch = Record3<Leaf<Int>, Leaf<Int>, Optional<Rows, RowsPatch>>
@@ -85,7 +89,7 @@ fn pages(take job: Job<List<Page>, PagesPatch>) -> Answer<List<Page>, PagesPatch
 
 fn page_of(order: Ids) -> Page { (0, 0, some([order])) }
 
-test "an optional, or an item of a list by id" {
+test "a replaced optional, or item of a list by id, moves the same ids as its undoing" {
   check_replacements(page, (0, 0, none), page_of)
   check_replacements(pages, [], order => [page_of(order)])
 }
@@ -107,7 +111,7 @@ fn book(take job: Job<Book, BookPatch>) -> Answer<Book, BookPatch> {
   )
 }
 
-test "a variant, or a map's entry" {
+test "a replaced variant, or entry of a map, moves the same ids as its undoing" {
   check_replacements(book, each(:first(()), :second(())), order => :third([page_of(order)]))
   check_replacements<Map<Text, Book>, Entries<Text, Book, BookPatch>>(
     job => delta.text_map(job, book),
