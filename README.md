@@ -1,10 +1,24 @@
 # delta
 
-Typed diffs and patches for your own records, variants, maps, lists and recursive types. Write one
-function for a type, its *differ*, and you can diff its values, report the changes, and apply,
-invert and compose the patches.
+delta is a Stet package that finds the difference between two of your own values, as a typed *patch*.
+You can print a patch as a readable report, apply it, undo it, or combine it with the next one. An
+editor could keep its undo history this way, and a deployment tool could preview a change.
 
-Add it with `stet add PATH/TO/delta you/delta`, and then:
+You write one function for each of your types, its *differ*, out of the package's combinators for
+records, variants, maps, lists and recursive types. A patch that finds something other than it expects
+is refused whole. That applying, undoing and combining work is proved for many of the combinators, and
+is tested for the rest, as [the last section](#whats-proved-and-whats-tested) explains.
+
+## Getting started
+In an empty folder, create a program and add this package to it. Replace `PATH/TO/delta` with the
+folder that holds this README.md.
+
+```sh
+stet new . tool empty --name servers
+stet add PATH/TO/delta you/delta
+```
+
+Replace src/main.stet with this:
 
 ```stet
 import you/delta { Answer, Job, Leaf, Record2 }
@@ -29,25 +43,40 @@ fn server(take job: Job<Server, ServerPatch>) -> Answer<Server, ServerPatch> {
 fn main() {
   before = Server { host: "a.example", port: 80 }
   patch = delta.diff(server, before, Server { host: "a.example", port: 443 })
-  Console.print(delta.report(server, patch))  // ~ port: 80 -> 443
+  Console.print(delta.report(server, patch))
 
   after = delta.apply(server, before, patch)
   restored = delta.apply(server, after, delta.invert(server, patch))
-  Console.print(delta.show(server, restored))  // {host: "a.example", port: 80}
+  Console.print(delta.show(server, restored))
 
+  // The port has already changed, so the same patch is now refused.
   _ = delta.apply(server, after, patch) catch conflict {
-    Console.print("{conflict}")  // port: expected 80, but found 443
+    Console.print("{conflict}")
     return
   }
 }
 ```
 
+Then run it:
+
+```sh
+stet run
+```
+
+It prints the report, the restored value and the conflict:
+
+```text
+~ port: 80 -> 443
+{host: "a.example", port: 80}
+port: expected 80, but found 443
+```
+
 [demo/main.stet](demo/main.stet) previews a deployment, keeps an editor's undo history and reorders
 a firewall's rules, with a variant, a map, both kinds of list and a recursive type.
-Run it with `stet run demo/main.stet`.
+Run it from this package's folder with `stet run demo/main.stet`.
 
 ## Operations
-Each takes the differ first. A patch is a `P?`, where none changes nothing. It's plain data, which
+Each operation takes the differ first. A patch is a `P?`, where none changes nothing. It's plain data, which
 you can compare, match on, or save in a record that `is Json`, with [two limits](#saving-patches).
 
 | Call | Returns |
@@ -69,7 +98,7 @@ fields and keys that it leaves alone. A positional list's patch also expects the
 count's expects only a count that it can change.
 
 ## Combinators
-Each takes the job first. Where one needs a differ, pass a function's name, or a closure such as
+Each combinator takes the job first. Where one needs a differ, pass a function's name, or a closure such as
 `part => delta.list(part, server)`.
 
 | For | Combinator, after the job | Patch type |
@@ -99,33 +128,6 @@ Each takes the job first. Where one needs a differ, pass a function's name, or a
   They're then reported as if they weren't grouped.
 - **`list` diffs by position.** One run of added or removed items is found anywhere, but other
   shifts show as changes to each item. If items have ids, use `list_by_id`.
-- **Cost.** Applying even one edit costs as much as the whole list or map that it's in.
-  The operations take their arguments, so one that you still use is copied once. In a
-  recursive variant, write `match take` in `apart` and `rebuild`, so that each level isn't copied
-  too. Diffing a list whose size has changed copies the items that it compares at the end. So if
-  every list down one branch of a tree changes size, that can take the tree's size times its depth.
-
-## Depth
-These figures hold with a six-field record and a six-case variant at every level, whether the levels
-are joined by an optional, a map or either kind of list. [test/depths.sh](test/depths.sh) checks them.
-
-| For | Levels |
-|-|-:|
-| Every operation and refusal, in an optimized program | 1,000 |
-| The same under `stet run` or `stet test` | 200 |
-| Saving and loading a patch as JSON | 40 |
-
-- **A differ recurses as deep as its value, and panics if the stack runs out.** A level takes more of it
-  for each combinator on the way to the next, for each field or case before the one that leads there,
-  and for larger values and patches, apart from what they keep on the heap. The figures are for small
-  fields, such as texts and numbers, and a program's usual stack of 64 MiB, which `--stack` sets. Code
-  that's called from another language has much less.
-- **Saving fails with `TooDeep` past about 256 nested records and variants,** however wide they are.
-  A patch uses one of those for each optional, map or `list` that it goes through, two for each variant
-  and three for each `list_by_id`. A value that it carries, or a patch type of your own, adds its own.
-
-So simpler levels go deeper than the figures, and levels that each have several records or variants,
-one inside another, may not go as deep.
 
 ## Counts
 Use `delta.count` in place of `delta.plain` for an Int such as a stock level. Two tills each see 10
@@ -172,17 +174,12 @@ as possible count as moved. From tasks [1, 2, 3, 4] to [4, 1, 5, 3] with task 4 
 - **A patch that adds, removes or moves** also expects the list's size, and these ids at their old
   positions: each that it removes or moves, and the staying ones beside where items leave or arrive.
   An addition expects its id to be absent, and a removal expects the whole item.
-- **Composing a long run of edits in turn is quick,** even if a few items come, go or move among them.
-  100,000 sales take well under a second in an optimized program. But each patch that adds, removes or
-  moves costs as much as all that's been composed so far, and each edit can cost as much as all the
-  additions, removals and moves so far. So a long run of those takes the square of its length, which
-  is about 1 s for 5,000 additions. To avoid that, compose neighboring patches in pairs, then pairs of
-  those, and so on.
-- **If either list repeats an id,** the patch replaces the list whole, and copies both to compare them.
-  Any other patch refuses a list that repeats an id.
+- **If either list repeats an id,** the patch replaces the list whole. Any other patch refuses a list
+  that repeats an id.
 - **For a layout of your own,** use `report_lines`. A line's `placement` is `:added(at)`,
-  `:removed(at)`, `:moved(from, to)`, or none for an edit. `changes` has no numbers, and gives a move
-  as a change from `at 3` to `moved to 0`.
+  `:removed(at)`, `:moved(from, to)`, or none for an edit. `changes` leaves the placement out. So it
+  has no position for an addition or a removal, and gives a move only as text, from `at 3` to
+  `moved to 0`.
 - **Items that are the same must have the same id.** Ids are told apart by `==`, and the ordering only
   affects reports.
 - **If a field can change while an id that's worked out from it stays the same, diff all of that id's
@@ -207,76 +204,94 @@ Save a recursive type's patch with `json.encode_deep`. That fails with `TooDeep`
 **A saved patch depends on the order and the combinators of a differ's fields and cases.** If you
 reorder them, it can silently change the wrong one. If you change a combinator, it may not load.
 
+## Cost
+- **Applying even one edit** costs as much as the whole list or map that it's in.
+- **The operations take their arguments,** so one that you still use is copied once. In a recursive
+  variant, write `match take` in `apart` and `rebuild`, so that each level isn't copied too.
+- **Diffing a list whose size has changed** copies the items that it compares at the end. So if every
+  list down one branch of a tree changes size, that can take the tree's size times its depth. Diffing a
+  list by id that repeats an id copies both lists to compare them.
+- **Composing a long run of edits to a list by id is quick,** even if a few items come, go or move among
+  them. 100,000 sales take well under a second in an optimized program.
+- **A long run of additions, removals or moves is slow.** Each costs as much as all that's been composed
+  so far, and each edit can cost as much as all the additions, removals and moves so far. So the run
+  takes the square of its length, which is about 1 s for 5,000 additions. To avoid that, compose
+  neighboring patches in pairs, then pairs of those, and so on.
+
+## Depth
+These figures hold with a six-field record and a six-case variant at every level, whether the levels
+are joined by an optional, a map or either kind of list. [test/depths.sh](test/depths.sh) checks them.
+
+| For | Levels |
+|-|-:|
+| Every operation and refusal, in an optimized program | 1,000 |
+| The same under `stet run` or `stet test` | 200 |
+| Saving and loading a patch as JSON | 40 |
+
+- **A differ recurses as deep as its value, and panics if the stack runs out.** A level takes more of it
+  for each combinator on the way to the next, for each field or case before the one that leads there,
+  and for larger values and patches, apart from what they keep on the heap. The figures are for small
+  fields, such as texts and numbers, and a program's usual stack of 64 MiB, which `--stack` sets. Code
+  that's called from another language has much less.
+- **Saving fails with `TooDeep` past about 256 nested records and variants,** however wide they are.
+  A patch uses one of those for each optional, map or `list` that it goes through, two for each variant
+  and three for each `list_by_id`. A value that it carries, or a patch type of your own, adds its own.
+
+So simpler levels go deeper than the figures, and levels that each have several records or variants,
+one inside another, may not go as deep.
+
 ## What's proved, and what's tested
-There are four laws, which [laws.stet](laws.stet) states. In each, "the same" is by your equality,
-which may be as loose as one that ignores case. They hold however little your formats show.
+[laws.stet](laws.stet) states four laws. "The same" means by your equality, which may be as loose as one
+that ignores case, and the laws hold however little your formats show.
 1. Only values that are the same have no diff, and a diff applied to the first gives the second.
    The quick comparison that lists make of their items never takes different ones to be the same.
 2. A patch treats values that are the same alike.
 3. An inverse undoes its patch.
 4. A composed patch gives the same result or refusal as its two patches in turn.
 
-**Proved,** in [proved.stet](proved.stet) and proofs/, for calls that return:
-- `leaf` (given any equivalence), `plain`, `text`, `float` and `empty` keep the laws. A `leaf` or
-  `plain` patch accepts just the values that are equal to the one that it replaces.
-- `count` keeps the laws. Its diff adds the difference to every count that stays in range, and refuses
-  any other number, or if either end is negative, replaces just the number that it was made from. Any
-  amount, even one that's composed or loaded, changes a count by exactly that much or is refused,
-  and never leaves a negative one.
-- `list`, `optional`, `record1` to `record3`, `variant2`, `convert`, `convert_patch` and `recursive`
-  keep the laws, given faithful functions and any differs for their parts that do. That covers
-  even patches that no diff would make. For `list`, the items' differ has to return from every call.
-- On the same terms, so do the steps that other combinators are built from: patching a map a key at
-  a time, with any ordering (`map` and `text_map`), adding a field to a record (`record4` to `record6`),
-  and adding a case to a variant (`variant3` to `variant6`). For that last step, the quick comparison
-  in law 1 is only tested.
-- With a differ that keeps the laws, no patch takes two different values to the same one. So a patch
-  never loses content that its inverse couldn't bring back.
-- Each of those combinators and steps gives every diff a report that isn't empty, if its parts do.
+The proofs cover any value and any patch, even one that no diff would make. Those of the laws are about
+calls that return, and assume that your functions are faithful and that the parts' differs keep the laws.
 
-**Proved of `list_by_id`,** for calls that return. Its four laws are only tested.
-- An edit never lands on an item with another id. Unless the list is replaced whole, each item in the
-  result is as it was, or is what the change for its own id made. That an edit leaves its item's id
-  alone is checked on every `apply`. That no item goes missing is only tested.
-- A diff names the items on either side of each place where one leaves or arrives. That an added or
-  moved item then lands between its neighbors is only tested.
-- The search for a repeated id finds one just if there is one. Refusing that list is only tested.
+| Combinator | The four laws | Never panicking |
+|-|-|-|
+| `leaf`, `count`, `empty`, `record1`, `record2`, `optional`, `variant2`, `convert_patch` | Proved | Proved |
+| `plain`, `text`, `float`, `record3`, `convert`, `recursive` | Proved | Only tested |
+| `list` | Proved, if the items' differ returns from every call | Proved, up to 2^31 edits in a patch |
+| `map`, `text_map` | Proved of the step that patches by key, with any ordering | Proved of that step |
+| `record4` to `record6` | Proved of the step that adds a field | Only tested |
+| `variant3` to `variant6` | Proved of the step that adds a case, apart from law 1's quick comparison | Only tested |
+| `list_by_id` | Only tested | Only tested |
 
-**Proved not to panic,** in [proofs/panics.stet](proofs/panics.stet), on any value and any patch:
-`leaf`, `count`, `empty`, `record1`, `record2`, `optional`, `variant2`, `convert_patch`, `list`,
-patching a map by key, and the operations. The other combinators are built on these, but that they
-don't panic is only tested. The proof assumes that your own functions return, and that the parts'
-differs answer their jobs and report their diffs, as each of these is proved to. It leaves out running
-out of stack, and an overflow in a `list` patch of more than 2^31 edits.
+**These are proved too,** for calls that return, in [proved.stet](proved.stet) and proofs/:
+- With a differ that keeps the laws, no patch takes two different values to the same one, so none loses
+  content that its inverse couldn't bring back. A `leaf` or `plain` patch accepts just what it replaces.
+- Wherever the laws are proved, every diff has a report that isn't empty, if its parts' diffs do.
+- A count's diff adds the difference to every count that stays in range, and refuses any other number.
+  If either end is negative, it replaces just the number that it was made from. Any amount, even one
+  that's composed or loaded, changes a count by exactly that much or is refused, and never leaves it
+  negative.
+- In a list by id that isn't replaced whole, each item of the result is as it was, or is what the change
+  for its own id made. A diff names the items on either side of each place where one leaves or arrives.
+  The search for a repeated id finds one just if there is one.
 
-**Where the proofs stop:**
-- Each is about one combinator or one step, with parts that it knows nothing of but the laws. So a
-  whole differ isn't proved, recursive or not, and nor is that it ends, or fits in the stack.
-- The laws don't say that a diff applies to any value but the one that it was made from. So it's only
-  tested that two tills' sales both apply to a count that's inside a record, a list or a map, and that
-  edits to different fields or keys don't conflict.
-- The proofs use one type for the parts, and Ints for keys, all formatted alike. The code is the same
-  for every type.
-- Where only a combinator's steps are proved, the code that calls those steps is only tested.
+**The proofs stop here:**
+- Each covers one combinator or step, with one type for the parts, and Ints for keys, all formatted
+  alike. The code is the same for every type. Nothing proves that a differ ends, or fits in the stack.
+- That a combinator or an operation never panics assumes that your functions return, and that the parts'
+  differs answer their jobs and report their diffs, as each of those combinators is proved to.
+- Some rules are checked on every call instead. `apply` refuses an edit that changes its item's id. A
+  differ panics if it returns the answer to another job, or if its functions disagree about whether two
+  values differ and so leave a conflict with nothing to name.
 
-**Only tested:** whole differs; what a report says, and that a composed or inverted patch has one;
-that it keeps to one line for each change; that a list's unchanged end is found; time and memory;
-a conflict's path and wording; the order of a patched map's keys; that a patch leaves alone what it
-doesn't mention; that a refusal leaves your value alone; and saving patches as JSON. The tests try
-every pair of patches among a few values, also with a format that hides everything and an equality
-that ignores case. They check list patches against a plain model, and generated editing sessions
-against snapshots, and follow the reports of diffs by hand to see that they give the patched value.
-They follow each conflict's path too, in nested lists and maps, to see that both of its sides are true.
-One script runs a million entries through every operation, and another runs deep and bushy trees
-under limits on time and memory. Counts are checked against a model that takes a composed patch's
-steps one at a time, near zero, near the largest Int and halfway between.
+**These are only tested,** mostly against slow models and on generated editing sessions:
+- Whole differs, recursive or not, and the code that calls a proved step.
+- That a diff applies to values other than the one that it was made from, as with edits to different
+  fields or keys, or two tills' sales of a count inside a record, a list or a map. That a patch leaves
+  alone what it doesn't mention, and that a refusal leaves your value alone.
+- What a report says, that it keeps to a line for each change, and that a composed or inverted patch has
+  one. A conflict's path and wording. That a list's unchanged end is found, and the order of a map's keys.
+- The rest of `list_by_id`, including that no item goes missing, that an added or moved item lands between
+  its neighbors, that a repeated id is refused, and that an inverse reports the same moves.
+- Saving patches as JSON, and time, memory and depth.
 
-The rest of `list_by_id` is only tested too. A slow model says which items move, what's reported, and
-what a patch accepts and gives, for every order of up to four items and for generated editing
-sessions. A script runs every operation on 100,000 items in six shuffles. Another composes days of
-up to 300,000 sales, during which parts come, go and move, under a limit on time. That an inverse
-reports the same moves is tested for every two reorders of four items, for generated sessions, and for
-whole replacements.
-
-**Checked as it runs:** a differ that returns the answer to another job panics. So does one whose
-functions disagree about whether two values differ, if that leaves a conflict with nothing to name.
+To check all of this, run `stet prove` and `stet test --scripts` in this package's folder.
