@@ -187,9 +187,19 @@ pub spec fn same_entries(
   every key: Int { kind(a.get(key)) == kind(b.get(key)) }
 }
 
-// If two values have a patch, its report isn't empty.
+// If two values have a patch, its report isn't empty, whatever that's for.
 pub spec fn reports<T: Copy + Owned, P: Copy + Owned>(differ: Differ<T, P>, a: T, b: T) -> Bool {
-  if diff(differ, a, b) returns some(patch) and delta.has_findings(differ, patch) returns has_any {
+  every purpose: delta.Purpose { reports_for(differ, a, b, purpose) }
+}
+
+internal spec fn reports_for<T: Copy + Owned, P: Copy + Owned>(
+  differ: Differ<T, P>,
+  a: T,
+  b: T,
+  purpose: delta.Purpose,
+) -> Bool {
+  if diff(differ, a, b) returns some(patch)
+      and delta.has_findings(differ, patch, purpose) returns has_any {
     has_any
   }
 }

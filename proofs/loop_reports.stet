@@ -3,8 +3,8 @@
 part of delta
 
 // The laws ask this, and not what `changes` lists, since a conflict never spells out all the paths.
-internal fn has_findings<T, P>(differ: Differ<T, P>, take change: P) -> Bool {
-  not report_change(differ, change, :ordinary).is_empty()
+internal fn has_findings<T, P>(differ: Differ<T, P>, take change: P, purpose: Purpose) -> Bool {
+  not report_change(differ, change, purpose).is_empty()
 }
 
 spec fn is_reported(part: Part, step: Edit, purpose: Purpose) -> Bool {
@@ -110,70 +110,77 @@ proof fn reports_run(part: Part, at: Indexes, removed: List<Value>, inserted: Li
 }
 
 // Until something is reported, the run that's waiting holds all that the list has grown by.
-proof fn report_so_far(part: Part, edits: List<Edit>, n: Int) {
-  require 0 <= n <= edits.size, report_items<Value, Patch>.given(part, edits, :ordinary).reaches(n)
+proof fn report_so_far(part: Part, edits: List<Edit>, purpose: Purpose, n: Int) {
+  require 0 <= n <= edits.size, report_items<Value, Patch>.given(part, edits, purpose).reaches(n)
 
-  spec findings = report_items<Value, Patch>.given(part, edits, :ordinary).after(n).findings
-  spec run_start = report_items<Value, Patch>.given(part, edits, :ordinary).after(n).run_start
-  spec removed = report_items<Value, Patch>.given(part, edits, :ordinary).after(n).removed
-  spec inserted = report_items<Value, Patch>.given(part, edits, :ordinary).after(n).inserted
+  spec findings = report_items<Value, Patch>.given(part, edits, purpose).after(n).findings
+  spec run_start = report_items<Value, Patch>.given(part, edits, purpose).after(n).run_start
+  spec removed = report_items<Value, Patch>.given(part, edits, purpose).after(n).removed
+  spec inserted = report_items<Value, Patch>.given(part, edits, purpose).after(n).inserted
   claim findings.size > 0 or inserted.size - removed.size == growth(edits[..n])
   claim findings.size > 0 or every i in 0..n {
-    edits[i] is not :change(_) or not is_reported(part, edits[i], :ordinary)
+    edits[i] is not :change(_) or not is_reported(part, edits[i], purpose)
   }
 
   claim if report_run(part, run_start, removed, inserted) returns listed {
     removed.size == inserted.size or listed.size > 0
   }
 
-  if n > 0 { report_so_far(part, edits, n - 1) }
+  if n > 0 { report_so_far(part, edits, purpose, n - 1) }
   reports_run(part, run_start, removed, inserted)
 }
 
 // The diff of two lists of one size only changes items, and each change is a part's diff.
-proof fn change_is_reported(part: Part, edits: [Edit], a: [Value], b: [Value], at: Int) {
+proof fn change_is_reported(
+  part: Part,
+  edits: [Edit],
+  a: [Value],
+  b: [Value],
+  purpose: Purpose,
+  at: Int,
+) {
   require laws.reports_all(part), a.size == b.size, is_diff(part, moves(edits), a, b, 0)
   require 0 <= at < edits.size, edits[at] is not :keep(_)
-  claim edits[at] is :change(_) and is_reported(part, edits[at], :ordinary)
+  claim edits[at] is :change(_) and is_reported(part, edits[at], purpose)
 }
 
-internal proof fn list_reports(part: Part, a: List<Value>, b: List<Value>) {
+internal proof fn list_reports(part: Part, a: List<Value>, b: List<Value>, purpose: Purpose) {
   require laws.reports_all(part)
-  claim laws.reports<List<Value>, List<Edit>>(job => list(job, part), a, b)
+  claim laws.reports_for<List<Value>, List<Edit>>(job => list(job, part), a, b, purpose)
 
   if diff_items(part, a, b, :ordinary) returns edits
-      and report_items(part, edits, :ordinary) returns _ {
+      and report_items(part, edits, purpose) returns _ {
     diff_follows_model(part, a, b)
     diff_grows(part, a, b, :ordinary)
-    report_so_far(part, edits, edits.size)
+    report_so_far(part, edits, purpose, edits.size)
     if a.size == b.size and edits.find_where(step => step is not :keep(_)) is some(at) {
-      change_is_reported(part, edits, a, b, at)
+      change_is_reported(part, edits, a, b, purpose, at)
     }
   }
 }
 
-proof fn reports_first_key(entry: Entry, order: Order, patch: Slots, n: Int) {
+proof fn reports_first_key(entry: Entry, order: Order, patch: Slots, purpose: Purpose, n: Int) {
   require 0 < n,
-    report_entries<Int, Value, Slot>.given(patch, order, hide, entry, :ordinary).reaches(n)
+    report_entries<Int, Value, Slot>.given(patch, order, hide, entry, purpose).reaches(n)
 
   spec pairs = in_key_order(patch, order)
-  claim if pairs.size > 0 and ask(entry, :report(pairs[0].1, :ordinary)) is not :findings([]) {
-    report_entries<Int, Value, Slot>.given(patch, order, hide, entry, :ordinary)
+  claim if pairs.size > 0 and ask(entry, :report(pairs[0].1, purpose)) is not :findings([]) {
+    report_entries<Int, Value, Slot>.given(patch, order, hide, entry, purpose)
         .after(n).findings.size
       > 0
   }
 
-  if n > 1 { reports_first_key(entry, order, patch, n - 1) }
+  if n > 1 { reports_first_key(entry, order, patch, purpose, n - 1) }
 }
 
-internal proof fn by_key_reports(entry: Entry, order: Order, a: Table, b: Table) {
+internal proof fn by_key_reports(entry: Entry, order: Order, a: Table, b: Table, purpose: Purpose) {
   require laws.reports_all(entry)
-  claim laws.reports<Table, Slots>(job => by_key(job, order, hide, entry), a, b)
+  claim laws.reports_for<Table, Slots>(job => by_key(job, order, hide, entry), a, b, purpose)
 
   if diff_entries(a, b, entry, :ordinary) returns patch
       and in_key_order(patch, order) returns pairs
       and not patch.is_empty()
-      and report_entries(patch, order, hide, entry, :ordinary) returns listed {
+      and report_entries(patch, order, hide, entry, purpose) returns listed {
     sorts_every_entry(patch, order, patch.key_at(0))
     spec key = pairs[0].0
     diffs_each_key(entry, a, b, key)
@@ -182,7 +189,8 @@ internal proof fn by_key_reports(entry: Entry, order: Order, a: Table, b: Table)
       entry,
       order,
       patch,
-      report_entries<Int, Value, Slot>.given(patch, order, hide, entry, :ordinary).passes(),
+      purpose,
+      report_entries<Int, Value, Slot>.given(patch, order, hide, entry, purpose).passes(),
     )
     prove listed.size > 0
   }

@@ -193,7 +193,8 @@ pub proof fn list_reports(part: Part, a: List<Value>, b: List<Value>) {
   require reports_all(part)
   claim reports<List<Value>, Items<Value, Patch>>(job => delta.list(job, part), a, b)
 
-  delta.list_reports(part, a, b)
+  delta.list_reports(part, a, b, :ordinary)
+  delta.list_reports(part, a, b, :replacement)
 }
 
 pub proof fn map_reports(
@@ -209,5 +210,6 @@ pub proof fn map_reports(
     b,
   )
 
-  delta.by_key_reports(entry, comes_before, a, b)
+  delta.by_key_reports(entry, comes_before, a, b, :ordinary)
+  delta.by_key_reports(entry, comes_before, a, b, :replacement)
 }
