@@ -211,5 +211,5 @@ pub proof fn map_reports(
   )
 
   delta.by_key_reports(entry, comes_before, a, b, :ordinary)
-  delta.by_key_reports(entry, comes_before, a, b, :replacement)
+  delta.by_key_reports(entry, comes_before, a, b, :replacement)  // The law covers both purposes.
 }
