@@ -20,6 +20,14 @@ spec fn behaves<T: Copy + Owned, P: Copy + Owned>(part: Differ<T, P>) -> Bool {
   laws.reports_all(part) and every job: Job<T, P> { answers_job(job, part(job)) }
 }
 
+// A conflict about a whole value is worded from the ordinary report of a part's diff.
+proof fn can_word_conflicts(part: Part) {
+  require laws.reports_all(part)
+  claim every a: Value {
+    every b: Value { laws.reports_for(part, a, b, :ordinary) }
+  }
+}
+
 internal fn leaf_never_panics(
   take job: Job<Value, Leaf<Value>>,
   equal: pure fn(Value, Value) -> Bool,
@@ -72,6 +80,11 @@ internal fn variant2_never_panics(
   proved require behaves(part1), behaves(part2)
   claim never panics
   claim answers_job(job, result)
+
+  proof {
+    can_word_conflicts(part1)
+    can_word_conflicts(part2)
+  }
 
   variant2(job, apart, rebuild, names[0], part1, names[1], part2)
 }
